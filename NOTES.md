@@ -1,0 +1,25 @@
+# Notes
+
+## Open questions
+1. **May one loss recover more than one limit?** Most treaties cap each loss at the limit. SPEC.md
+   only leaves a loss uncovered "when no reinstatements remain", so here one large loss can use up
+   several reinstatements.
+2. **What is the premium rate a rate of?** A layer is loaded with no base premium, so the rate is
+   taken as a percentage of the cover that's reinstated. A layer with a 10% rate on line that
+   reinstates at 50% of its premium is loaded with 5%. All its reinstatements have that one rate,
+   and there's no pro rata for time.
+3. **Is premium due on a later loss that falls wholly within a reinstated limit?** Here it is. The
+   "reinstated part" is taken to be whatever isn't paid from the original limit. Otherwise the
+   premium would depend on how a claim was cut into payments.
+4. **Is the retention taken from each loss?** Here it is, and each posting is a loss of its own. So
+   a claim that's posted in two instalments bears the retention twice.
+
+## Rules that must always hold
+1. Recoveries on a layer never exceed its limit times one plus its number of reinstatements.
+2. The retained, paid and uncovered parts of a loss add up to the loss exactly, and nothing is
+   uncovered while the layer has capacity left.
+3. Premium is never charged on any part paid from the original limit. On the rest it's pro rata.
+4. Reversing the latest entry restores capacity and premium to what they were before it.
+5. Handlers who post at the same time see results that fit one order of their requests.
+6. A loss that the desk has confirmed is never forgotten, and one that's sent again is never paid
+   twice.
