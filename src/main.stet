@@ -1,0 +1,44 @@
+// treaty-desk --listen HOST:PORT [--data DIR]
+//
+// Keeps the cover that's left on each layer of an excess-of-loss treaty. README.md has the
+// protocol.
+
+import cli
+import net
+import system
+import tasks
+import server/listener
+import server/mailbox
+import server/saved_state
+import ./desk { database }
+import ./owner { Requests }
+import ./talk
+
+data Options is cli.Cli {
+  listen: net.Address,  // where clients connect
+  data: cli.File?,      // the folder that holds the layers (data by default)
+}
+
+fn run_listener(address: net.Address) {
+  with Requests = mailbox.new() {
+    has_listened = listener.serve(
+      address.host,
+      address.port,
+      talk.options,
+      port => Console.line("listening on {address.line_with_port(port)}"),
+      connection => talk.handle_connection(edit connection),
+      talk.send_goodbye,
+      background: owner.serve,  // This outlasts the connections, so a shutdown answers them all.
+    )
+    if not has_listened { tasks.quit(1) }
+  }
+}
+
+fn main() {
+  system.private_file_modes()  // so that this machine's other users can't read what it saves
+  options = cli.read<Options>("treaty-desk")
+  folder: Path = options.data?.path() else "data"
+  with saved_state.Store = database.open_in(folder) {
+    database.upkeep().run(() => run_listener(options.listen))
+  }
+}

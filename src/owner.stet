@@ -1,0 +1,49 @@
+// The one task that works on the desk. Every connection sends its requests here, and they're
+// carried out one at a time, in order of arrival.
+import error
+import server/mailbox
+import server/rules
+import ./desk { database, Desk, Receipt }
+import ./layer { Terms }
+import ./refusal { Refusal }
+import ./units { LayerName }
+
+pub type Request = load(name: LayerName, terms: Terms)
+
+pub type Reply =
+  | done(Receipt)
+  | refused(Refusal)
+  | not_saved        // The disk or the memory is full, or the server is stopping.
+  | outcome_unknown  // The change may or may not have been saved.
+
+pub shared port Requests = mailbox.Mailbox<Request, Reply>
+
+// Runs the owner until its task is canceled.
+pub fn serve() { mailbox.serve(Requests, request => answer(request)) }
+
+// Waits in line for the owner's reply. A change is on disk by the time that it's `:done`.
+pub fn ask(request: Request) -> Reply {
+  mailbox.call(Requests, request) catch e { reply_to_failure(e) }
+}
+
+fn answer(request: Request) -> Reply {
+  receipt = carry_out(request) catch e {
+    return match e {
+      Refusal(reason) => :refused(reason)
+      error.Error(failure) => reply_to_failure(failure)
+    }
+  }
+
+  :done(receipt)
+}
+
+fn carry_out(request: Request) -> Receipt {
+  match request {
+    :load(name, terms) => database.change(rules.no_caller(), (state, _) => state.load(name, terms))
+  }
+}
+
+fn reply_to_failure(failure: error.Error) -> Reply {
+  Log.line("can't carry out a request: {failure}")
+  if failure.had_no_effect() { :not_saved } else { :outcome_unknown }
+}

@@ -1,0 +1,43 @@
+fn refusal_of(line: [u8]) -> Refusal? {
+  _ = parse(line) catch reason { return reason }
+  none
+}
+
+test "LOAD takes the terms in order" {
+  terms = Terms { retention: 100, limit: 1000, reinstatements: 2, rate: 7.125 }
+  expect parse("LOAD Cat/2027-1  100 1000 2 7.125% ") == :load("Cat/2027-1", terms)
+}
+
+test "the ends of each range are accepted" {
+  expect refusal_of("LOAD a 0 1 0 0%") is none
+  expect refusal_of("LOAD {"a".repeat(64)} 1000000000000000 1000000000000000 1000 100%") is none
+}
+
+test "a malformed request is told why" {
+  for (line, reason) in [
+    ("", Refusal.unknown_command),
+    ("load a 0 1 0 0%", :unknown_command),
+    ("LOAD a 0 1 0", :wrong_arguments),
+    ("LOAD a 0 1 0 0% 0", :wrong_arguments),
+    ("LOAD é 0 1 0 0%", :bad_name),
+    ("LOAD -a 0 1 0 0%", :bad_name),
+    ("LOAD a=b 0 1 0 0%", :bad_name),
+    ("LOAD {"a".repeat(65)} 0 1 0 0%", :bad_name),
+    ("LOAD a -1 1 0 0%", :bad_amount),
+    ("LOAD a 1.50 1 0 0%", :bad_amount),
+    ("LOAD a 0 0 0 0%", :bad_amount),
+    ("LOAD a 0 1000000000000001 0 0%", :bad_amount),
+    ("LOAD a 99999999999999999999 1 0 0%", :bad_amount),
+    ("LOAD a 0 1 -1 0%", :bad_reinstatements),
+    ("LOAD a 0 1 1001 0%", :bad_reinstatements),
+    ("LOAD a 0 1 0 10", :bad_rate),
+    ("LOAD a 0 1 0 %", :bad_rate),
+    ("LOAD a 0 1 0 -1%", :bad_rate),
+    ("LOAD a 0 1 0 100.0001%", :bad_rate),
+    ("LOAD a 0 1 0 1.00001%", :bad_rate),
+  ] {
+    expect refusal_of(line) == reason
+  }
+
+  expect refusal_of([0xff]) == :unknown_command
+}

@@ -1,0 +1,9 @@
+// Why a request was refused. The client gets "ERR" and the case's name, and nothing has changed.
+pub type Refusal =
+  | unknown_command
+  | wrong_arguments  // There are too many or too few.
+  | bad_name
+  | bad_amount
+  | bad_reinstatements
+  | bad_rate
+  | layer_exists  // A layer of that name has other terms.
