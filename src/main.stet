@@ -3,6 +3,8 @@
 // Keeps the cover that's left on each layer of an excess-of-loss treaty. README.md has the
 // protocol.
 
+must only panic explicitly
+
 import cli
 import net
 import system

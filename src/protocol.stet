@@ -1,6 +1,4 @@
 // Reads a line as a request, and writes a reply as a line. README.md describes both.
-must not panic
-
 import ./desk { Receipt }
 import ./layer { Terms }
 import ./owner { Reply, Request }

@@ -1,0 +1,41 @@
+// 1,000 in excess of 100.
+fn layer_with(reinstatements: Reinstatements) -> Layer {
+  Layer(Terms { retention: 100, limit: 1000, reinstatements, rate: 10 })
+}
+
+fn Split.parts(self) -> [Int; 4] { [@retained, @within_limit, @past_limit(), @uncovered] }
+
+fn Layer.cover(self) -> [Int; 3] { [@limit_left(), @reinstatements_left(), @capacity()] }
+
+test "a loss within the retention leaves the layer alone" {
+  var layer = layer_with(2)
+  expect layer.pay(100).parts() == [100, 0, 0, 0]
+  expect layer.cover() == [1000, 2, 3000]
+}
+
+test "a loss that straddles exhaustion is split across the old and the reinstated limit" {
+  var layer = layer_with(2)
+  expect layer.pay(800).parts() == [100, 700, 0, 0]
+  expect layer.pay(600).parts() == [100, 300, 200, 0]
+  expect layer.cover() == [800, 1, 1800]
+}
+
+test "a loss that exactly exhausts the limit leaves the reinstatement to the next one" {
+  var layer = layer_with(2)
+  expect layer.pay(1100).parts() == [100, 1000, 0, 0]
+  expect layer.cover() == [0, 2, 2000]
+  expect layer.pay(101).parts() == [100, 0, 1, 0]
+  expect layer.cover() == [999, 1, 1999]
+}
+
+test "one loss can use every reinstatement, and the excess is uncovered" {
+  var layer = layer_with(2)
+  expect layer.pay(3500).parts() == [100, 1000, 2000, 400]
+  expect layer.cover() == [0, 0, 0]
+  expect layer.pay(150).parts() == [100, 0, 0, 50]
+}
+
+test "a layer with no reinstatements pays one limit" {
+  var layer = layer_with(0)
+  expect layer.pay(1101).parts() == [100, 1000, 0, 1]
+}
