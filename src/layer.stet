@@ -7,6 +7,8 @@ must not panic
 import server/store
 import ./units { Cents, PositiveCents, Rate, Reinstatements }
 
+const units_in_whole_rate = 1_000_000  // A Rate counts in ten-thousandths of a percent.
+
 pub data Terms {
   retention: Cents,  // What the insurer bears of each loss.
   limit: PositiveCents,
@@ -20,6 +22,8 @@ pub data Split {
   paid: Cents,
   uncovered: Cents,
   within_limit: Cents,  // The part of `paid` that fitted in the limit that was in force.
+  reinstated: Cents,    // The part of `paid` that didn't come from the original limit.
+  premium: Cents,
 }
 
 // The rest of `paid`, for which the limit had to be reinstated.
@@ -62,6 +66,20 @@ fn Layer.reinstatements_used(self) -> Reinstatements {
   if @recovered == 0 { 0 } else { (@recovered - 1) / @terms.limit }
 }
 
+// How much has been paid from reinstated limits.
+pub fn Layer.reinstated(self) -> Int { max(@recovered - @terms.limit, 0) }
+
+// All the reinstatement premium that's due. It's the total that is rounded, and not each loss's
+// share, so that many small losses cost the same as one large one.
+pub fn Layer.premium(self) -> Int {
+  // It's the rate times all that was paid beyond the original limit, to the nearest cent.
+  spec exact_millionths = max(@recovered - @terms.limit, 0) * @terms.rate.units
+
+  claim -500_000 < result * 1_000_000 - exact_millionths <= 500_000
+
+  @reinstated().mul_div(@terms.rate.units, units_in_whole_rate, :half_up) else never
+}
+
 pub fn Layer.pay(edit self, loss: Cents) -> Split {
   claim result.retained + result.paid + result.uncovered == loss
   claim result.retained == min(loss, @terms.retention)
@@ -74,9 +92,29 @@ pub fn Layer.pay(edit self, loss: Cents) -> Split {
   claim result.within_limit == min(result.paid, old @limit_left())
   claim (@reinstatements_left() < old @reinstatements_left()) == (result.past_limit() > 0)
 
+  // The original limit is used up before anything counts as reinstated.
+  spec original_left = max(old @terms.limit - old @recovered, 0)
+
+  claim result.reinstated == max(result.paid - original_left, 0)
+
+  // The premium is within a cent of the rate times the reinstated part, and the total keeps step.
+  claim (result.premium * 1_000_000 - result.reinstated * @terms.rate.units).abs() < 1_000_000
+  claim @premium() == old @premium() + result.premium
+
+  // Nobody is charged for cover from the original limit, or more than they recover.
+  claim if @recovered <= @terms.limit { result.premium == 0 }
+  claim result.premium <= result.reinstated <= result.paid
+
+  before = self
   retained = min(loss, @terms.retention)
   paid = min(loss - retained, @capacity())
-  within_limit = min(paid, @limit_left())
   @recovered += paid
-  Split { retained, paid, uncovered: loss - retained - paid, within_limit }
+  Split {
+    retained,
+    paid,
+    uncovered: loss - retained - paid,
+    within_limit: min(paid, before.limit_left()),
+    reinstated: @reinstated() - before.reinstated(),
+    premium: @premium() - before.premium(),
+  }
 }

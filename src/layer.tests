@@ -39,3 +39,32 @@ test "a layer with no reinstatements pays one limit" {
   var layer = layer_with(0)
   expect layer.pay(1101).parts() == [100, 1000, 0, 1]
 }
+
+fn Split.charge(self) -> [Int; 2] { [@reinstated, @premium] }
+
+test "premium is charged only on what's paid beyond the original limit" {
+  var layer = layer_with(2)
+  expect layer.pay(800).charge() == [0, 0]
+  expect layer.pay(600).charge() == [200, 20]
+  expect layer.pay(400).charge() == [300, 30]   // This falls within the first reinstated limit.
+  expect layer.pay(800).charge() == [700, 70]   // This straddles the first and the second.
+  expect layer.pay(9000).charge() == [800, 80]  // What's uncovered costs nothing.
+  expect layer.premium() == 200
+}
+
+test "rounding doesn't add up over many small losses" {
+  var layer = layer_with(1)
+  _ = layer.pay(1100)
+  expect List.filled_by(10, _ => layer.pay(101).premium) == [0, 0, 0, 0, 1, 0, 0, 0, 0, 0]
+  expect layer.premium() == 1
+}
+
+test "the largest layer is paid out exactly" {
+  limit = units.max_cents
+  var layer = Layer(Terms { retention: 0, limit, reinstatements: 1_000, rate: 99.9999 })
+  expect layer.pay(limit).premium == 0
+  for _ in 0..1_000 { expect layer.pay(limit).premium == 999_999_000_000_000 }
+
+  expect layer.pay(limit).uncovered == limit
+  expect layer.premium() == 999_999_000_000_000_000
+}
