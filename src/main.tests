@@ -13,14 +13,61 @@ fn send(connection: Str, request: Str) -> Text {
   write_bytes(connection, "{request}\n", 10s).bytes().utf8_lossy().trim_end()
 }
 
+// The cover of "LOAD cat 100 1000 2 10%", before any loss.
+const untouched = "limit_left=1000 reinstatements_left=2 capacity=3000 total_premium=0"
+
+fn load_cat() {
+  expect send("underwriter", "LOAD cat 100 1000 2 10%") == "OK {untouched}"
+}
+
 test "a layer is loaded once, and its terms survive a power failure" {
   with_server(() => {
-    expect send("before", "LOAD cat 100 1000 2 10%") == "OK capacity=3000"
+    expect send("before", "LOAD cat 100 1000 2 10%") == "OK {untouched}"
 
     power_loss()
     start([])
-    expect send("after", "LOAD cat 100 1000 2 10.0%") == "ALREADY capacity=3000"
+    expect send("after", "LOAD cat 100 1000 2 10.0%") == "ALREADY {untouched}"
     expect send("after", "LOAD cat 100 1000 3 10%") == "ERR layer_exists"
+  })
+}
+
+test "each reply lists the split, the premium and what's left" {
+  with_server(() => {
+    load_cat()
+    expect send("ann", "POST cat storm 800")
+      == "OK retained=100 paid=700 uncovered=0"
+        + " within_limit=700 past_limit=0 reinstated=0 premium=0"
+        + " limit_left=300 reinstatements_left=2 capacity=2300 total_premium=0"
+    expect send("bob", "POST cat flood 600")
+      == "OK retained=100 paid=500 uncovered=0"
+        + " within_limit=300 past_limit=200 reinstated=200 premium=20"
+        + " limit_left=800 reinstatements_left=1 capacity=1800 total_premium=20"
+    expect send("ann", "SHOW cat")
+      == "OK limit_left=800 reinstatements_left=1 capacity=1800 total_premium=20"
+    expect send("ann", "POST cat quake 2500")
+      == "OK retained=100 paid=1800 uncovered=600"
+        + " within_limit=800 past_limit=1000 reinstated=1800 premium=180"
+        + " limit_left=0 reinstatements_left=0 capacity=0 total_premium=200"
+  })
+}
+
+test "a loss that's sent again is paid once, even after a power failure" {
+  with_server(() => {
+    load_cat()
+    first = send("before", "POST cat storm 1300")
+
+    power_loss()
+    start([])
+    expect send("after", "POST cat storm 1300") == first.replace("OK", "ALREADY")
+    expect send("after", "POST cat storm 1301") == "ERR reference_used"
+    expect send("after", "SHOW cat").contains(" capacity=1800 ")
+  })
+}
+
+test "a layer that wasn't loaded has no cover" {
+  with_server(() => {
+    expect send("ann", "SHOW cat") == "ERR no_such_layer"
+    expect send("ann", "POST cat storm 5") == "ERR no_such_layer"
   })
 }
 

@@ -6,9 +6,12 @@ import server/rules
 import ./desk { database, Desk, Receipt }
 import ./layer { Terms }
 import ./refusal { Refusal }
-import ./units { LayerName }
+import ./units { LayerName, PositiveCents, Reference }
 
-pub type Request = load(name: LayerName, terms: Terms)
+pub type Request =
+  | show(name: LayerName)
+  | load(name: LayerName, terms: Terms)
+  | post(name: LayerName, reference: Reference, loss: PositiveCents)
 
 pub type Reply =
   | done(Receipt)
@@ -23,7 +26,7 @@ pub fn serve() { mailbox.serve(Requests, request => answer(request)) }
 
 // Waits in line for the owner's reply. A change is on disk by the time that it's `:done`.
 pub fn ask(request: Request) -> Reply {
-  mailbox.call(Requests, request) catch e { reply_to_failure(e) }
+  mailbox.call(Requests, request, is_read_only: request is :show(_)) catch e { reply_to_failure(e) }
 }
 
 fn answer(request: Request) -> Reply {
@@ -39,8 +42,16 @@ fn answer(request: Request) -> Reply {
 
 fn carry_out(request: Request) -> Receipt {
   match request {
-    :load(name, terms) => database.change(rules.no_caller(), (state, _) => state.load(name, terms))
+    :show(name) => database.state().show(name)
+    :load(name, terms) => save(state => state.load(name, terms))
+    :post(name, reference, loss) => save(state => state.post(name, reference, loss))
   }
+}
+
+// Runs `change` on a draft of the desk, and waits until its edits are on disk. If it fails, they're
+// discarded.
+fn save(change: pure fn(edit Desk) -> Receipt fails Refusal uses nothing) -> Receipt {
+  database.change(rules.no_caller(), (state, _) => change(edit state))
 }
 
 fn reply_to_failure(failure: error.Error) -> Reply {

@@ -1,9 +1,9 @@
 // Reads a line as a request, and writes a reply as a line. README.md describes both.
 import ./desk { Receipt }
-import ./layer { Terms }
+import ./layer { Layer, Split, Terms }
 import ./owner { Reply, Request }
 import ./refusal { Refusal }
-import ./units { Cents, LayerName, Percent, PositiveCents, Rate, Reinstatements }
+import ./units { Cents, LayerName, Percent, PositiveCents, Rate, Reference, Reinstatements }
 
 pub fn parse(line: [u8]) -> Request {
   text = line.utf8() else fail Refusal.unknown_command
@@ -14,12 +14,17 @@ pub fn parse(line: [u8]) -> Request {
       reinstatements: parse_reinstatements(reinstatements),
       rate: parse_rate(rate),
     })
-    ["LOAD", ..] => fail Refusal.wrong_arguments
+    ["SHOW", name] => :show(parse_name(name))
+    ["POST", name, reference, loss] =>
+      :post(parse_name(name), parse_reference(reference), parse_positive_cents(loss))
+    ["LOAD" | "SHOW" | "POST", ..] => fail Refusal.wrong_arguments
     else => fail Refusal.unknown_command
   }
 }
 
 fn parse_name(word: Str) -> LayerName { LayerName.of(word) else fail Refusal.bad_name }
+
+fn parse_reference(word: Str) -> Reference { Reference.of(word) else fail Refusal.bad_reference }
 
 fn parse_cents(word: Str) -> Cents {
   number = word.parse_digits(10) else fail Refusal.bad_amount
@@ -52,6 +57,18 @@ pub fn format(reply: Reply) -> Text {
 }
 
 fn format_receipt(receipt: Receipt) -> Text {
-  status = if receipt.is_repeat { "ALREADY" } else { "OK" }
-  "{status} capacity={receipt.layer.capacity()}"
+  var line: Text = if receipt.is_repeat { "ALREADY" } else { "OK" }
+  if receipt.split is some(split) { line.add(" {format_split(split)}") }
+  "{line} {format_cover(receipt.layer)}"
+}
+
+fn format_split(split: Split) -> Text {
+  "retained={split.retained} paid={split.paid} uncovered={split.uncovered}"
+    + " within_limit={split.within_limit} past_limit={split.past_limit()}"
+    + " reinstated={split.reinstated} premium={split.premium}"
+}
+
+fn format_cover(cover: Layer) -> Text {
+  "limit_left={cover.limit_left()} reinstatements_left={cover.reinstatements_left()}"
+    + " capacity={cover.capacity()} total_premium={cover.premium()}"
 }

@@ -35,6 +35,12 @@ test "a malformed request is told why" {
     ("LOAD a 0 1 0 -1%", :bad_rate),
     ("LOAD a 0 1 0 100.0001%", :bad_rate),
     ("LOAD a 0 1 0 1.00001%", :bad_rate),
+    ("SHOW", :wrong_arguments),
+    ("POST a 5", :wrong_arguments),
+    ("POST a - 5", :bad_reference),
+    ("POST a x 0", :bad_amount),
+    ("POST a x -5", :bad_amount),
+    ("POST a x 1000000000000001", :bad_amount),
   ] {
     expect refusal_of(line) == reason
   }

@@ -3,7 +3,10 @@ pub type Refusal =
   | unknown_command
   | wrong_arguments  // There are too many or too few.
   | bad_name
+  | bad_reference
   | bad_amount
   | bad_reinstatements
   | bad_rate
   | layer_exists  // A layer of that name has other terms.
+  | no_such_layer
+  | reference_used  // The layer has a loss of another amount under that reference.
