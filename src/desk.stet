@@ -5,11 +5,20 @@ import ./layer { Layer, Split, Terms }
 import ./refusal { Refusal }
 import ./units { LayerName, PositiveCents, Reference }
 
-// One loss that was posted to a layer.
-data Entry { loss: PositiveCents, split: Split }
+// A layer, and the latest of its losses that hasn't been reversed.
+pub data Account { layer: Layer, latest: Reference? = none }
+
+// One loss that was posted to a layer. It's kept after a reversal, so that a late repeat of the
+// posting can't bring the loss back.
+data Entry {
+  loss: PositiveCents,
+  split: Split,
+  previous: Reference?,  // The account's `latest` before this loss.
+  is_reversed: Bool = false,
+}
 
 pub type Desk {
-  layers: store.Table<LayerName, Layer> = store.Table(),
+  accounts: store.Table<LayerName, Account> = store.Table(),
   entries: store.Table<(LayerName, Reference), Entry> = store.Table(),
 }
 
@@ -21,35 +30,57 @@ pub Desk is saved_state.Stored {
 
 pub const database = saved_state.Database<Desk>.new()
 
-// What a request came to, with the layer as it stands afterward. A repeat is a request that had
+// What a request came to, with the account as it stands afterward. A repeat is a request that had
 // already been carried out, and changes nothing.
-pub data Receipt { layer: Layer, split: Split? = none, is_repeat: Bool = false }
+pub data Receipt { account: Account, split: Split? = none, is_repeat: Bool = false }
 
-fn Desk.layer(self, name: LayerName) -> Layer { @layers.get(name) else fail Refusal.no_such_layer }
+fn Desk.account(self, name: LayerName) -> Account {
+  @accounts.get(name) else fail Refusal.no_such_layer
+}
 
-pub fn Desk.show(self, name: LayerName) -> Receipt { Receipt { layer: @layer(name) } }
+pub fn Desk.show(self, name: LayerName) -> Receipt { Receipt { account: @account(name) } }
 
 pub fn Desk.load(edit self, name: LayerName, terms: Terms) -> Receipt {
-  if @layers.get(name) is some(existing) {
-    if existing.terms != terms { fail Refusal.layer_exists }
-    return Receipt { layer: existing, is_repeat: true }
+  if @accounts.get(name) is some(existing) {
+    if existing.layer.terms != terms { fail Refusal.layer_exists }
+    return Receipt { account: existing, is_repeat: true }
   }
 
-  loaded = Layer(terms)
-  @layers.insert(name, loaded)
-  Receipt { layer: loaded }
+  account = Account { layer: Layer(terms) }
+  @accounts.insert(name, account)
+  Receipt { account }
 }
 
 // A handler who got no reply can safely post again, since a reference is only paid once.
 pub fn Desk.post(edit self, name: LayerName, reference: Reference, loss: PositiveCents) -> Receipt {
-  var current = @layer(name)
+  var account = @account(name)
   if @entries.get((name, reference)) is some(earlier) {
+    if earlier.is_reversed { fail Refusal.reversed }
     if earlier.loss != loss { fail Refusal.reference_used }
-    return Receipt { layer: current, split: earlier.split, is_repeat: true }
+    return Receipt { account, split: earlier.split, is_repeat: true }
   }
 
-  split = current.pay(loss)
-  @entries.insert((name, reference), Entry { loss, split })
-  @layers.put(name, current)
-  Receipt { layer: current, split }
+  split = account.layer.pay(loss)
+  @entries.insert((name, reference), Entry { loss, split, previous: account.latest })
+  account.latest = reference
+  @accounts.put(name, account)
+  Receipt { account, split }
+}
+
+// The handler names the entry, so that they can't reverse one that a colleague has just posted.
+pub fn Desk.reverse_latest(edit self, name: LayerName, reference: Reference) -> Receipt {
+  var account = @account(name)
+  entry = @entries.get((name, reference)) else fail Refusal.no_such_entry
+  if entry.is_reversed {
+    return Receipt { account, split: entry.split, is_repeat: true }
+  }
+
+  if account.latest != reference { fail Refusal.not_latest }
+  if entry.split.paid > account.layer.recovered { panic("a layer has paid all of its entries") }
+
+  account.layer.take_back(entry.split)
+  account.latest = entry.previous
+  @entries.put((name, reference), Entry { ..entry, is_reversed: true })
+  @accounts.put(name, account)
+  Receipt { account, split: entry.split }
 }

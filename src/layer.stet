@@ -118,3 +118,12 @@ pub fn Layer.pay(edit self, loss: Cents) -> Split {
     premium: @premium() - before.premium(),
   }
 }
+
+// Takes back the latest loss that the layer paid.
+pub fn Layer.take_back(edit self, split: Split) {
+  require split.paid <= @recovered
+
+  claim @terms == old @terms and @recovered == old @recovered - split.paid
+
+  @recovered -= split.paid
+}

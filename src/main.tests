@@ -37,17 +37,17 @@ test "each reply lists the split, the premium and what's left" {
     expect send("ann", "POST cat storm 800")
       == "OK retained=100 paid=700 uncovered=0"
         + " within_limit=700 past_limit=0 reinstated=0 premium=0"
-        + " limit_left=300 reinstatements_left=2 capacity=2300 total_premium=0"
+        + " limit_left=300 reinstatements_left=2 capacity=2300 total_premium=0 latest=storm"
     expect send("bob", "POST cat flood 600")
       == "OK retained=100 paid=500 uncovered=0"
         + " within_limit=300 past_limit=200 reinstated=200 premium=20"
-        + " limit_left=800 reinstatements_left=1 capacity=1800 total_premium=20"
+        + " limit_left=800 reinstatements_left=1 capacity=1800 total_premium=20 latest=flood"
     expect send("ann", "SHOW cat")
-      == "OK limit_left=800 reinstatements_left=1 capacity=1800 total_premium=20"
+      == "OK limit_left=800 reinstatements_left=1 capacity=1800 total_premium=20 latest=flood"
     expect send("ann", "POST cat quake 2500")
       == "OK retained=100 paid=1800 uncovered=600"
         + " within_limit=800 past_limit=1000 reinstated=1800 premium=180"
-        + " limit_left=0 reinstatements_left=0 capacity=0 total_premium=200"
+        + " limit_left=0 reinstatements_left=0 capacity=0 total_premium=200 latest=quake"
   })
 }
 
@@ -64,10 +64,44 @@ test "a loss that's sent again is paid once, even after a power failure" {
   })
 }
 
+test "entries are reversed from the latest back, and each restores what was there before it" {
+  with_server(() => {
+    load_cat()
+    _ = send("ann", "POST cat storm 800")
+    before_flood = send("ann", "SHOW cat")
+    _ = send("bob", "POST cat flood 600")
+
+    expect send("ann", "REVERSE cat storm") == "ERR not_latest"
+    expect send("ann", "REVERSE cat quake") == "ERR no_such_entry"
+    expect send("bob", "REVERSE cat flood")
+      == "OK retained=100 paid=500 uncovered=0"
+        + " within_limit=300 past_limit=200 reinstated=200 premium=20"
+        + " limit_left=300 reinstatements_left=2 capacity=2300 total_premium=0 latest=storm"
+    expect send("ann", "SHOW cat") == before_flood
+
+    expect send("ann", "REVERSE cat storm").starts_with("OK ")
+    expect send("ann", "SHOW cat") == "OK {untouched}"
+  })
+}
+
+test "a reversal that's sent again takes back nothing more, and its loss can't be posted again" {
+  with_server(() => {
+    load_cat()
+    _ = send("ann", "POST cat storm 800")
+    _ = send("ann", "POST cat flood 600")
+    first = send("ann", "REVERSE cat flood")
+
+    expect send("ann", "REVERSE cat flood") == first.replace("OK", "ALREADY")
+    expect send("ann", "POST cat flood 600") == "ERR reversed"
+    expect send("ann", "SHOW cat").contains(" capacity=2300 ")
+  })
+}
+
 test "a layer that wasn't loaded has no cover" {
   with_server(() => {
     expect send("ann", "SHOW cat") == "ERR no_such_layer"
     expect send("ann", "POST cat storm 5") == "ERR no_such_layer"
+    expect send("ann", "REVERSE cat storm") == "ERR no_such_layer"
   })
 }
 

@@ -12,6 +12,7 @@ pub type Request =
   | show(name: LayerName)
   | load(name: LayerName, terms: Terms)
   | post(name: LayerName, reference: Reference, loss: PositiveCents)
+  | reverse_latest(name: LayerName, reference: Reference)
 
 pub type Reply =
   | done(Receipt)
@@ -45,6 +46,7 @@ fn carry_out(request: Request) -> Receipt {
     :show(name) => database.state().show(name)
     :load(name, terms) => save(state => state.load(name, terms))
     :post(name, reference, loss) => save(state => state.post(name, reference, loss))
+    :reverse_latest(name, reference) => save(state => state.reverse_latest(name, reference))
   }
 }
 

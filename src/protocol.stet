@@ -17,7 +17,8 @@ pub fn parse(line: [u8]) -> Request {
     ["SHOW", name] => :show(parse_name(name))
     ["POST", name, reference, loss] =>
       :post(parse_name(name), parse_reference(reference), parse_positive_cents(loss))
-    ["LOAD" | "SHOW" | "POST", ..] => fail Refusal.wrong_arguments
+    ["REVERSE", name, reference] => :reverse_latest(parse_name(name), parse_reference(reference))
+    ["LOAD" | "SHOW" | "POST" | "REVERSE", ..] => fail Refusal.wrong_arguments
     else => fail Refusal.unknown_command
   }
 }
@@ -59,7 +60,9 @@ pub fn format(reply: Reply) -> Text {
 fn format_receipt(receipt: Receipt) -> Text {
   var line: Text = if receipt.is_repeat { "ALREADY" } else { "OK" }
   if receipt.split is some(split) { line.add(" {format_split(split)}") }
-  "{line} {format_cover(receipt.layer)}"
+  line.add(" {format_cover(receipt.account.layer)}")
+  if receipt.account.latest is some(reference) { line.add(" latest={reference}") }
+  line
 }
 
 fn format_split(split: Split) -> Text {

@@ -38,6 +38,8 @@ test "a malformed request is told why" {
     ("SHOW", :wrong_arguments),
     ("POST a 5", :wrong_arguments),
     ("POST a - 5", :bad_reference),
+    ("REVERSE a", :wrong_arguments),
+    ("REVERSE a -", :bad_reference),
     ("POST a x 0", :bad_amount),
     ("POST a x -5", :bad_amount),
     ("POST a x 1000000000000001", :bad_amount),

@@ -10,3 +10,6 @@ pub type Refusal =
   | layer_exists  // A layer of that name has other terms.
   | no_such_layer
   | reference_used  // The layer has a loss of another amount under that reference.
+  | reversed        // That loss was reversed, so its correction needs a new reference.
+  | no_such_entry
+  | not_latest  // The layer has a later loss that hasn't been reversed.
