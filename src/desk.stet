@@ -11,6 +11,7 @@ pub data Account { layer: Layer, latest: Reference? = none }
 // One loss that was posted to a layer. It's kept after a reversal, so that a late repeat of the
 // posting can't bring the loss back.
 data Entry {
+  layer: LayerName,
   loss: PositiveCents,
   split: Split,
   previous: Reference?,  // The account's `latest` before this loss.
@@ -25,7 +26,44 @@ pub type Desk {
 pub Desk is store.Tables
 
 pub Desk is saved_state.Stored {
-  fn rules(_before: Desk, _after: Desk, edit _tx: saved_state.Tx) {}
+  // This runs after every change, and nothing is saved if a rule is broken.
+  fn rules(before: Desk, after: Desk, edit tx: saved_state.Tx) {
+    terms_are_fixed = after.accounts.all_changes(before.accounts, (_, was, now) => {
+      was is none or was?.layer.terms == now?.layer.terms
+    })
+
+    kept_terms = tx.keeps_rule("a layer is never removed or given other terms", terms_are_fixed)
+    proved require kept_terms
+
+    entries_are_kept = after.entries.all_changes(before.entries, (_, was, now) => {
+      original = was else return true
+      now == Entry { ..original, is_reversed: true }
+    })
+
+    kept_entries = tx.keeps_rule("an entry only changes by being reversed", entries_are_kept)
+    proved require kept_entries
+
+    recoveries_match = after.entries.totals_match(
+      before.entries,
+      key: entry => entry.layer,
+      amount: entry => if entry.is_reversed { 0 } else { entry.split.paid },
+      totals: after.accounts,
+      totals_before: before.accounts,
+      total: account => account.layer.recovered,
+    )
+    kept_recoveries = tx.keeps_rule("a layer has paid the sum of its entries", recoveries_match)
+    proved require kept_recoveries
+
+    premiums_match = after.entries.totals_match(
+      before.entries,
+      key: entry => entry.layer,
+      amount: entry => if entry.is_reversed { 0 } else { entry.split.premium },
+      totals: after.accounts,
+      totals_before: before.accounts,
+      total: account => account.layer.premium(),
+    )
+    tx.guard_rule("a layer's premium is the sum of its entries'", premiums_match)
+  }
 }
 
 pub const database = saved_state.Database<Desk>.new()
@@ -61,7 +99,7 @@ pub fn Desk.post(edit self, name: LayerName, reference: Reference, loss: Positiv
   }
 
   split = account.layer.pay(loss)
-  @entries.insert((name, reference), Entry { loss, split, previous: account.latest })
+  @entries.insert((name, reference), Entry { layer: name, loss, split, previous: account.latest })
   account.latest = reference
   @accounts.put(name, account)
   Receipt { account, split }
@@ -76,7 +114,9 @@ pub fn Desk.reverse_latest(edit self, name: LayerName, reference: Reference) -> 
   }
 
   if account.latest != reference { fail Refusal.not_latest }
-  if entry.split.paid > account.layer.recovered { panic("a layer has paid all of its entries") }
+  if entry.layer != name or entry.split.paid > account.layer.recovered {
+    panic("the layer didn't pay its own latest entry")
+  }
 
   account.layer.take_back(entry.split)
   account.latest = entry.previous
