@@ -91,6 +91,24 @@ pub fn Desk.load(edit self, name: LayerName, terms: Terms) -> Receipt {
 
 // A handler who got no reply can safely post again, since a reference is only paid once.
 pub fn Desk.post(edit self, name: LayerName, reference: Reference, loss: PositiveCents) -> Receipt {
+  spec is_new = (old @entries).row((name, reference)) is none
+
+  // A new loss on a loaded layer is always accepted, and uses up just what its receipt says.
+  claim if is_new and (old @accounts).row(name) is some(was) {
+    succeeds
+      and not result.is_repeat
+      and result.split is some(split)
+      and split.retained + split.paid + split.uncovered == loss
+      and result.account.layer.capacity() == was.layer.capacity() - split.paid
+      and result.account.layer.premium() == was.layer.premium() + split.premium
+  }
+
+  claim if succeeds { @accounts.row(name) == result.account }
+
+  // No reference is paid twice.
+  claim if succeeds { @entries.row((name, reference)) is not none }
+  claim if not is_new { identical(self, old self) }
+
   var account = @account(name)
   if @entries.get((name, reference)) is some(earlier) {
     if earlier.is_reversed { fail Refusal.reversed }
@@ -123,4 +141,22 @@ pub fn Desk.reverse_latest(edit self, name: LayerName, reference: Reference) -> 
   @entries.put((name, reference), Entry { ..entry, is_reversed: true })
   @accounts.put(name, account)
   Receipt { account, split: entry.split }
+}
+
+// Nothing calls this. Its claim is that the reversal of a loss that was just posted is never
+// refused, and that the account is then as it was: its capacity, its premium and its latest entry.
+pub fn reversal_undoes_posting(
+  edit desk: Desk,
+  name: LayerName,
+  reference: Reference,
+  loss: PositiveCents,
+) -> Bool {
+  claim succeeds and result
+
+  before = desk.accounts.get(name) else return true
+  if desk.entries.has((name, reference)) { return true }
+
+  _ = desk.post(name, reference, loss)
+  receipt = desk.reverse_latest(name, reference)
+  receipt.account == before and desk.account(name) == before
 }
