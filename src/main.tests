@@ -1,5 +1,6 @@
 // These tests run the real main on a simulated network, disk and clock.
 import server/scenarios { checkpoint, power_loss, send_sigterm, start, write_bytes }
+import ./model { Model, Step }
 
 with scenarios
 
@@ -130,4 +131,24 @@ test "a shutdown doesn't wait for an idle client" {
     expect since.exit_codes() == [0]
     expect checkpoint().at - since.at < 1000
   })
+}
+
+fn expect_model_replies(steps: [Step]) {
+  with_server(() => {
+    var expected = Model {}
+    for step in steps { expect send("client", step.line()) == expected.apply(step) }
+  })
+}
+
+test "every reply is the one that a plain model gives" (terms: model.Terms, steps: List<Step>) {
+  expect_model_replies([Step.load(:cat, terms)] + steps)
+}
+
+// Generated steps seldom reverse several entries in a row.
+test "a run of losses can be reversed to the start" (terms: model.Terms, losses: [model.Loss; 5]) {
+  var steps: List<Step> = [:load(:cat, terms)]
+  for i, loss in losses { steps.push(:post(:cat, model.Claim.all[i], loss)) }
+  for reference in reverse model.Claim.all { steps.push(:undo(:cat, reference)) }
+
+  expect_model_replies(steps)
 }

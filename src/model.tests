@@ -1,0 +1,116 @@
+// A slow, plain desk for tests to compare the server with. It's written from the words of SPEC.md
+// and README.md, pays a cent at a time, and shares no code with the server.
+
+// There are few of each, and the amounts are small, so that generated steps often meet.
+pub type Name = cat | marine
+pub type Claim = storm | flood | quake | fire | hail
+pub type Loss = Int where 1 <= it <= 20
+
+pub data Terms { retention: Int, limit: Int, reinstatements: Int, percent: Int }
+  where 0 <= retention <= 3 and 1 <= limit <= 9 and 0 <= reinstatements <= 3 and 0 <= percent <= 100
+
+pub type Step = load(Name, Terms) | show(Name) | post(Name, Claim, Loss) | undo(Name, Claim)
+
+pub fn Step.line(self) -> Text {
+  match self {
+    :load(name, terms) =>
+      "LOAD {name} {terms.retention} {terms.limit} {terms.reinstatements} {terms.percent}%"
+    :show(name) => "SHOW {name}"
+    :post(name, reference, loss) => "POST {name} {reference} {loss}"
+    :undo(name, reference) => "REVERSE {name} {reference}"
+  }
+}
+
+data Cover {
+  limit_left: Int,
+  reinstatements_left: Int,
+  premium_hundredths: Int = 0,  // In hundredths of a cent, so it's exact.
+  latest: Claim? = none,
+}
+
+fn Cover.premium(self) -> Int { (@premium_hundredths + 50) / 100 }
+
+data Posting { loss: Int, split: Text, cover_before: Cover, is_reversed: Bool = false }
+data Layer { terms: Terms, cover: Cover, postings: Map<Claim, Posting> = Map() }
+
+pub data Model { layers: Map<Name, Layer> = Map() }
+
+// Takes the step, and returns the line that the server should reply with.
+pub fn Model.apply(edit self, step: Step) -> Text {
+  match step {
+    :load(name, terms) => @load(name, terms)
+    :show(name) => "OK {(@layers.get(name) else return "ERR no_such_layer").describe()}"
+    :post(name, reference, loss) => {
+      edit layer = @layers.get(name) else return "ERR no_such_layer"
+      layer.post(reference, loss)
+    }
+    :undo(name, reference) => {
+      edit layer = @layers.get(name) else return "ERR no_such_layer"
+      layer.undo(reference)
+    }
+  }
+}
+
+fn Model.load(edit self, name: Name, terms: Terms) -> Text {
+  if @layers.get(name) is some(layer) {
+    return if layer.terms == terms { "ALREADY {layer.describe()}" } else { "ERR layer_exists" }
+  }
+
+  cover = Cover { limit_left: terms.limit, reinstatements_left: terms.reinstatements }
+  layer = Layer { terms, cover }
+  @layers[name] = layer
+  "OK {layer.describe()}"
+}
+
+fn Layer.post(edit self, reference: Claim, loss: Int) -> Text {
+  if @postings.get(reference) is some(posting) {
+    if posting.is_reversed { return "ERR reversed" }
+    if posting.loss != loss { return "ERR reference_used" }
+    return "ALREADY {posting.split} {@describe()}"
+  }
+
+  cover_before = @cover
+  var retained = 0, within = 0, past = 0, reinstated = 0, uncovered = 0
+  for _ in 0..loss {
+    if retained < @terms.retention {
+      retained += 1
+    } else if @cover.limit_left == 0 and @cover.reinstatements_left == 0 {
+      uncovered += 1
+    } else {
+      if @cover.limit_left == 0 {
+        @cover.reinstatements_left -= 1
+        @cover.limit_left = @terms.limit
+      }
+
+      @cover.limit_left -= 1
+      is_same_limit = @cover.reinstatements_left == cover_before.reinstatements_left
+      if is_same_limit { within += 1 } else { past += 1 }
+      if @cover.reinstatements_left < @terms.reinstatements { reinstated += 1 }
+    }
+  }
+
+  @cover.premium_hundredths += reinstated * @terms.percent
+  @cover.latest = reference
+  split = "retained={retained} paid={within + past} uncovered={uncovered}"
+    + " within_limit={within} past_limit={past}"
+    + " reinstated={reinstated} premium={@cover.premium() - cover_before.premium()}"
+  @postings[reference] = Posting { loss, split, cover_before }
+  "OK {split} {@describe()}"
+}
+
+fn Layer.undo(edit self, reference: Claim) -> Text {
+  posting = @postings.get(reference) else return "ERR no_such_entry"
+  if posting.is_reversed { return "ALREADY {posting.split} {@describe()}" }
+  if @cover.latest != reference { return "ERR not_latest" }
+
+  @cover = posting.cover_before
+  @postings[reference] = Posting { ..posting, is_reversed: true }
+  "OK {posting.split} {@describe()}"
+}
+
+fn Layer.describe(self) -> Text {
+  capacity = @cover.limit_left + @cover.reinstatements_left * @terms.limit
+  latest: Text = if @cover.latest is some(reference) { " latest={reference}" } else { "" }
+  "limit_left={@cover.limit_left} reinstatements_left={@cover.reinstatements_left}"
+    + " capacity={capacity} total_premium={@cover.premium()}{latest}"
+}
