@@ -1,5 +1,10 @@
 // These tests run the real main on a simulated network, disk and clock.
-import server/scenarios { checkpoint, power_loss, send_sigterm, start, write_bytes }
+import concurrency_check
+import sim
+import tasks
+import server/scenarios {
+  checkpoint, power_loss, send_sigterm, set_disk_fault, start, wait, write_bytes,
+}
 import ./model { Model, Step }
 
 with scenarios
@@ -151,4 +156,62 @@ test "a run of losses can be reversed to the start" (terms: model.Terms, losses:
   for reference in reverse model.Claim.all { steps.push(:undo(:cat, reference)) }
 
   expect_model_replies(steps)
+}
+
+// ## Several handlers at once
+
+test "handlers who post at once can't recover more than the layer has" {
+  with_server(() => {
+    load_cat()
+    replies = simulate(only: [], () => {
+      tasks.map_index(3, i => send("handler-{i}", "POST cat loss-{i} 1300"))
+    })
+
+    expect replies.count(reply => reply.contains(" paid=1200 uncovered=0 ")) == 2
+    expect replies.count(reply => reply.contains(" paid=600 uncovered=600 ")) == 1
+    expect send("reader", "SHOW cat").contains(" capacity=0 total_premium=200 ")
+  })
+}
+
+test "requests that queue behind a slow disk are carried out in order of arrival" {
+  with_server(() => {
+    load_cat()
+    set_disk_fault(:slow(1s))
+    replies = tasks.map_index(4, i => {
+      wait(10ms * i)
+      send("handler-{i}", "POST cat loss-{i} 200")
+    })
+
+    for i, reply in replies { expect reply.contains(" capacity={2900 - 100 * i} ") }
+  })
+}
+
+// There are only three references, so that the steps conflict.
+fn random_step() -> Step {
+  reference = model.Claim.all[Sim.below(3)]
+  match Sim.below(5) {
+    0 => :show(:cat)
+    1 | 2 => :undo(:cat, reference)
+    else => :post(:cat, reference, 7 + Sim.below(2))
+  }
+}
+
+test "concurrent requests get the replies of some sequential order" (terms: model.Terms) {
+  with_server(() => {
+    var start_model = Model {}
+    load = Step.load(:cat, terms)
+    expect send("underwriter", load.line()) == start_model.apply(load)
+
+    pace = concurrency_check.Timing { gaps: [0s, 1ms, 150ms] }
+    calls = concurrency_check.merge(tasks.map_index(3, i => List.filled_by(4, _ => {
+      concurrency_check.call(random_step(), pace, step => send("handler-{i}", step.line()))
+    })))
+
+    expect calls.all(call => call.result is not none)
+    violation = concurrency_check.find_violation(start_model, calls, (expected, call) => {
+      call.result == expected.apply(call.request)
+    })
+
+    expect violation is none
+  })
 }
