@@ -215,3 +215,70 @@ test "concurrent requests get the replies of some sequential order" (terms: mode
     expect violation is none
   })
 }
+
+// ## Faults
+
+test "a loss that can't be saved uses no cover, and the desk still answers" {
+  with_server(() => {
+    load_cat()
+    set_disk_fault(:full)
+    expect send("ann", "POST cat storm 800") == "ERR not_saved"
+    expect send("ann", "SHOW cat") == "OK {untouched}"
+
+    set_disk_fault(:ok)
+    expect send("ann", "POST cat storm 800").starts_with("OK ")
+  })
+}
+
+test "a shutdown answers the requests that are in line" {
+  with_server(() => {
+    load_cat()
+    set_disk_fault(:slow(500ms))
+    (replies, _) = tasks.all(
+      () => tasks.map_index(3, i => send("handler-{i}", "POST cat loss-{i} 200")),
+      () => {
+        wait(100ms)
+        send_sigterm()
+      },
+    )
+    expect replies.all(reply => reply.starts_with("OK "))
+  })
+}
+
+// Sends `step` during a fault: a crash, a power loss, a full disk or a failed sync, at each write
+// and sync in turn. Whatever its reply said has to be true, and a retry has to complete it once.
+fn expect_to_survive_faults(setup: [Step], step: Step) {
+  with_server(() => {
+    var expected = Model {}
+    for earlier in setup {
+      expect send("before", earlier.line()) == expected.apply(earlier)
+    }
+
+    first_reply = expected.apply(step)
+    repeat_reply = expected.apply(step)
+    reply = simulate(() => send("during", step.line()))
+    retry = send("after", step.line())
+    match reply {
+      "ERR not_saved" => expect retry == first_reply
+      "ERR outcome_unknown" | "" => expect retry == first_reply or retry == repeat_reply
+      else => expect reply == first_reply and retry == repeat_reply
+    }
+
+    power_loss()
+    start([])
+    expect send("later", "SHOW cat") == expected.apply(:show(:cat))
+  })
+}
+
+const small_layer = model.Terms { retention: 1, limit: 8, reinstatements: 1, percent: 50 }
+
+test "whatever fails, a confirmed loss is kept, and a retried one is paid once" {
+  expect_to_survive_faults([:load(:cat, small_layer)], :post(:cat, :storm, 13))
+}
+
+test "whatever fails, a confirmed reversal is kept, and a retried one takes back one entry" {
+  expect_to_survive_faults(
+    [:load(:cat, small_layer), :post(:cat, :storm, 7), :post(:cat, :flood, 7)],
+    :undo(:cat, :flood),
+  )
+}
