@@ -23,3 +23,4 @@
 5. Handlers who post at the same time see results that fit one order of their requests.
 6. A loss that the desk has confirmed is never forgotten, and one that's sent again is never paid
    twice.
+7. Only an underwriter loads a layer, and only a claims handler posts or reverses a loss.

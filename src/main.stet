@@ -12,6 +12,7 @@ import tasks
 import server/listener
 import server/mailbox
 import server/saved_state
+import ./access
 import ./desk { database }
 import ./owner { Requests }
 import ./talk
@@ -21,14 +22,14 @@ data Options is cli.Cli {
   data: cli.File?,      // the folder that holds the layers (data by default)
 }
 
-fn run_listener(address: net.Address) {
+fn run_listener(address: net.Address, tokens: access.Tokens) {
   with Requests = mailbox.new() {
     has_listened = listener.serve(
       address.host,
       address.port,
       talk.options,
       port => Console.line("listening on {address.line_with_port(port)}"),
-      connection => talk.handle_connection(edit connection),
+      connection => talk.handle_connection(edit connection, tokens),
       talk.send_goodbye,
       background: owner.serve,  // This outlasts the connections, so a shutdown answers them all.
     )
@@ -39,8 +40,9 @@ fn run_listener(address: net.Address) {
 fn main() {
   system.private_file_modes()  // so that this machine's other users can't read what it saves
   options = cli.read<Options>("treaty-desk")
+  tokens = access.read_tokens()
   folder: Path = options.data?.path() else "data"
   with saved_state.Store = database.open_in(folder) {
-    database.upkeep().run(() => run_listener(options.listen))
+    database.upkeep().run(() => run_listener(options.listen, tokens))
   }
 }

@@ -3,14 +3,24 @@ import concurrency_check
 import sim
 import tasks
 import server/scenarios {
-  checkpoint, power_loss, send_sigterm, set_disk_fault, start, wait, write_bytes,
+  checkpoint, close, power_loss, send_sigterm, set_disk_fault, start, wait, write_bytes,
 }
 import ./model { Model, Step }
 
 with scenarios
 
 fn with_server(scenario: fn()) {
-  scenarios.run(main, settings: ["--listen", "127.0.0.1:8090"], scenario)
+  scenarios.run(
+    main,
+    settings: [
+      "--listen",
+      "127.0.0.1:8090",
+      "UNDERWRITERS=uma:secret-of-the-underwriter",
+      "HANDLERS=hal:secret-of-the-handler",
+      "BROKERS=bea:secret-of-the-broker",
+    ],
+    scenario,
+  )
 }
 
 // Sends a request on the named connection, which stays open. Returns the reply, which is empty if
@@ -19,38 +29,52 @@ fn send(connection: Str, request: Str) -> Text {
   write_bytes(connection, "{request}\n", 10s).bytes().utf8_lossy().trim_end()
 }
 
+fn sign_in(connection: Str, role: Str) {
+  expect send(connection, "LOGIN {role} secret-of-the-{role}") == "OK"
+}
+
+fn sign_in_handlers(count: Size) {
+  for i in 0..count { sign_in("handler-{i}", "handler") }
+}
+
+// Sends one request on a connection of its own, in the role that the request needs.
+fn ask(request: Str) -> Text {
+  sign_in("once", if request.starts_with("LOAD") { "underwriter" } else { "handler" })
+  reply = send("once", request)
+  close("once")
+  reply
+}
+
 // The cover of "LOAD cat 100 1000 2 10%", before any loss.
 const untouched = "limit_left=1000 reinstatements_left=2 capacity=3000 total_premium=0"
 
-fn load_cat() {
-  expect send("underwriter", "LOAD cat 100 1000 2 10%") == "OK {untouched}"
-}
+fn load_cat() { expect ask("LOAD cat 100 1000 2 10%") == "OK {untouched}" }
 
 test "a layer is loaded once, and its terms survive a power failure" {
   with_server(() => {
-    expect send("before", "LOAD cat 100 1000 2 10%") == "OK {untouched}"
+    expect ask("LOAD cat 100 1000 2 10%") == "OK {untouched}"
 
     power_loss()
     start([])
-    expect send("after", "LOAD cat 100 1000 2 10.0%") == "ALREADY {untouched}"
-    expect send("after", "LOAD cat 100 1000 3 10%") == "ERR layer_exists"
+    expect ask("LOAD cat 100 1000 2 10.0%") == "ALREADY {untouched}"
+    expect ask("LOAD cat 100 1000 3 10%") == "ERR layer_exists"
   })
 }
 
 test "each reply lists the split, the premium and what's left" {
   with_server(() => {
     load_cat()
-    expect send("ann", "POST cat storm 800")
+    expect ask("POST cat storm 800")
       == "OK retained=100 paid=700 uncovered=0"
         + " within_limit=700 past_limit=0 reinstated=0 premium=0"
         + " limit_left=300 reinstatements_left=2 capacity=2300 total_premium=0 latest=storm"
-    expect send("bob", "POST cat flood 600")
+    expect ask("POST cat flood 600")
       == "OK retained=100 paid=500 uncovered=0"
         + " within_limit=300 past_limit=200 reinstated=200 premium=20"
         + " limit_left=800 reinstatements_left=1 capacity=1800 total_premium=20 latest=flood"
-    expect send("ann", "SHOW cat")
+    expect ask("SHOW cat")
       == "OK limit_left=800 reinstatements_left=1 capacity=1800 total_premium=20 latest=flood"
-    expect send("ann", "POST cat quake 2500")
+    expect ask("POST cat quake 2500")
       == "OK retained=100 paid=1800 uncovered=600"
         + " within_limit=800 past_limit=1000 reinstated=1800 premium=180"
         + " limit_left=0 reinstatements_left=0 capacity=0 total_premium=200 latest=quake"
@@ -60,63 +84,64 @@ test "each reply lists the split, the premium and what's left" {
 test "a loss that's sent again is paid once, even after a power failure" {
   with_server(() => {
     load_cat()
-    first = send("before", "POST cat storm 1300")
+    first = ask("POST cat storm 1300")
 
     power_loss()
     start([])
-    expect send("after", "POST cat storm 1300") == first.replace("OK", "ALREADY")
-    expect send("after", "POST cat storm 1301") == "ERR reference_used"
-    expect send("after", "SHOW cat").contains(" capacity=1800 ")
+    expect ask("POST cat storm 1300") == first.replace("OK", "ALREADY")
+    expect ask("POST cat storm 1301") == "ERR reference_used"
+    expect ask("SHOW cat").contains(" capacity=1800 ")
   })
 }
 
 test "entries are reversed from the latest back, and each restores what was there before it" {
   with_server(() => {
     load_cat()
-    _ = send("ann", "POST cat storm 800")
-    before_flood = send("ann", "SHOW cat")
-    _ = send("bob", "POST cat flood 600")
+    _ = ask("POST cat storm 800")
+    before_flood = ask("SHOW cat")
+    _ = ask("POST cat flood 600")
 
-    expect send("ann", "REVERSE cat storm") == "ERR not_latest"
-    expect send("ann", "REVERSE cat quake") == "ERR no_such_entry"
-    expect send("bob", "REVERSE cat flood")
+    expect ask("REVERSE cat storm") == "ERR not_latest"
+    expect ask("REVERSE cat quake") == "ERR no_such_entry"
+    expect ask("REVERSE cat flood")
       == "OK retained=100 paid=500 uncovered=0"
         + " within_limit=300 past_limit=200 reinstated=200 premium=20"
         + " limit_left=300 reinstatements_left=2 capacity=2300 total_premium=0 latest=storm"
-    expect send("ann", "SHOW cat") == before_flood
+    expect ask("SHOW cat") == before_flood
 
-    expect send("ann", "REVERSE cat storm").starts_with("OK ")
-    expect send("ann", "SHOW cat") == "OK {untouched}"
+    expect ask("REVERSE cat storm").starts_with("OK ")
+    expect ask("SHOW cat") == "OK {untouched}"
   })
 }
 
 test "a reversal that's sent again takes back nothing more, and its loss can't be posted again" {
   with_server(() => {
     load_cat()
-    _ = send("ann", "POST cat storm 800")
-    _ = send("ann", "POST cat flood 600")
-    first = send("ann", "REVERSE cat flood")
+    _ = ask("POST cat storm 800")
+    _ = ask("POST cat flood 600")
+    first = ask("REVERSE cat flood")
 
-    expect send("ann", "REVERSE cat flood") == first.replace("OK", "ALREADY")
-    expect send("ann", "POST cat flood 600") == "ERR reversed"
-    expect send("ann", "SHOW cat").contains(" capacity=2300 ")
+    expect ask("REVERSE cat flood") == first.replace("OK", "ALREADY")
+    expect ask("POST cat flood 600") == "ERR reversed"
+    expect ask("SHOW cat").contains(" capacity=2300 ")
   })
 }
 
 test "a layer that wasn't loaded has no cover" {
   with_server(() => {
-    expect send("ann", "SHOW cat") == "ERR no_such_layer"
-    expect send("ann", "POST cat storm 5") == "ERR no_such_layer"
-    expect send("ann", "REVERSE cat storm") == "ERR no_such_layer"
+    expect ask("SHOW cat") == "ERR no_such_layer"
+    expect ask("POST cat storm 5") == "ERR no_such_layer"
+    expect ask("REVERSE cat storm") == "ERR no_such_layer"
   })
 }
 
 test "a line that isn't a command closes the connection, and the lines after it aren't run" {
   with_server(() => {
+    sign_in("stranger", "underwriter")
     reply = write_bytes("stranger", "HELLO\nLOAD cat 0 1 0 0%\n", 1s)
     expect reply.bytes() == "ERR unknown_command\n"
     expect reply.is_closed()
-    expect send("client", "LOAD cat 0 1 0 0%").starts_with("OK ")
+    expect ask("LOAD cat 0 1 0 0%").starts_with("OK ")
   })
 }
 
@@ -130,7 +155,7 @@ test "a line that's too long closes the connection" {
 
 test "a shutdown doesn't wait for an idle client" {
   with_server(() => {
-    expect send("client", "LOAD cat 0 1 0 0%").starts_with("OK ")
+    sign_in("client", "handler")
     since = checkpoint()
     send_sigterm()
     expect since.exit_codes() == [0]
@@ -141,7 +166,7 @@ test "a shutdown doesn't wait for an idle client" {
 fn expect_model_replies(steps: [Step]) {
   with_server(() => {
     var expected = Model {}
-    for step in steps { expect send("client", step.line()) == expected.apply(step) }
+    for step in steps { expect ask(step.line()) == expected.apply(step) }
   })
 }
 
@@ -158,24 +183,70 @@ test "a run of losses can be reversed to the start" (terms: model.Terms, losses:
   expect_model_replies(steps)
 }
 
+// ## Signing in
+
+test "nothing runs without a token for the role that's named" {
+  with_server(() => {
+    first_line = each(
+      "LOAD cat 0 1 0 0%",
+      "LOGIN underwriter",
+      "LOGIN underwriter guess",
+      "LOGIN underwriter uma",
+      "LOGIN underwriter secret-of-the-handler",
+      "LOGIN admin secret-of-the-underwriter",
+    )
+    reply = write_bytes("stranger", "{first_line}\nLOAD cat 0 1 0 0%\n", 1s)
+    expect reply.bytes() == "ERR bad_login\n"
+    expect reply.is_closed()
+    expect ask("SHOW cat") == "ERR no_such_layer"
+  })
+}
+
+test "every role can look at a layer, but only does its own work" {
+  with_server(() => {
+    load_cat()
+    for role in ["underwriter", "handler", "broker"] {
+      sign_in(role, role)
+      if role != "underwriter" { expect send(role, "LOAD new 0 1 0 0%") == "ERR not_allowed" }
+      if role != "handler" {
+        expect send(role, "POST cat storm 800") == "ERR not_allowed"
+        expect send(role, "REVERSE cat storm") == "ERR not_allowed"
+      }
+
+      expect send(role, "SHOW cat") == "OK {untouched}"
+    }
+  })
+}
+
+test "a client has 30 seconds to sign in, and can then be silent for 30 minutes" {
+  with_server(() => {
+    sign_in("ann", "handler")
+    expect write_bytes("stranger", "", 31s).is_closed()
+    expect not write_bytes("ann", "", 29m).is_closed()
+    expect write_bytes("ann", "", 1m).is_closed()
+  })
+}
+
 // ## Several handlers at once
 
 test "handlers who post at once can't recover more than the layer has" {
   with_server(() => {
     load_cat()
+    sign_in_handlers(3)
     replies = simulate(only: [], () => {
       tasks.map_index(3, i => send("handler-{i}", "POST cat loss-{i} 1300"))
     })
 
     expect replies.count(reply => reply.contains(" paid=1200 uncovered=0 ")) == 2
     expect replies.count(reply => reply.contains(" paid=600 uncovered=600 ")) == 1
-    expect send("reader", "SHOW cat").contains(" capacity=0 total_premium=200 ")
+    expect ask("SHOW cat").contains(" capacity=0 total_premium=200 ")
   })
 }
 
 test "requests that queue behind a slow disk are carried out in order of arrival" {
   with_server(() => {
     load_cat()
+    sign_in_handlers(4)
     set_disk_fault(:slow(1s))
     replies = tasks.map_index(4, i => {
       wait(10ms * i)
@@ -200,8 +271,9 @@ test "concurrent requests get the replies of some sequential order" (terms: mode
   with_server(() => {
     var start_model = Model {}
     load = Step.load(:cat, terms)
-    expect send("underwriter", load.line()) == start_model.apply(load)
+    expect ask(load.line()) == start_model.apply(load)
 
+    sign_in_handlers(3)
     pace = concurrency_check.Timing { gaps: [0s, 1ms, 150ms] }
     calls = concurrency_check.merge(tasks.map_index(3, i => List.filled_by(4, _ => {
       concurrency_check.call(random_step(), pace, step => send("handler-{i}", step.line()))
@@ -222,17 +294,18 @@ test "a loss that can't be saved uses no cover, and the desk still answers" {
   with_server(() => {
     load_cat()
     set_disk_fault(:full)
-    expect send("ann", "POST cat storm 800") == "ERR not_saved"
-    expect send("ann", "SHOW cat") == "OK {untouched}"
+    expect ask("POST cat storm 800") == "ERR not_saved"
+    expect ask("SHOW cat") == "OK {untouched}"
 
     set_disk_fault(:ok)
-    expect send("ann", "POST cat storm 800").starts_with("OK ")
+    expect ask("POST cat storm 800").starts_with("OK ")
   })
 }
 
 test "a shutdown answers the requests that are in line" {
   with_server(() => {
     load_cat()
+    sign_in_handlers(3)
     set_disk_fault(:slow(500ms))
     (replies, _) = tasks.all(
       () => tasks.map_index(3, i => send("handler-{i}", "POST cat loss-{i} 200")),
@@ -250,14 +323,13 @@ test "a shutdown answers the requests that are in line" {
 fn expect_to_survive_faults(setup: [Step], step: Step) {
   with_server(() => {
     var expected = Model {}
-    for earlier in setup {
-      expect send("before", earlier.line()) == expected.apply(earlier)
-    }
+    for earlier in setup { expect ask(earlier.line()) == expected.apply(earlier) }
 
     first_reply = expected.apply(step)
     repeat_reply = expected.apply(step)
+    sign_in("during", "handler")
     reply = simulate(() => send("during", step.line()))
-    retry = send("after", step.line())
+    retry = ask(step.line())
     match reply {
       "ERR not_saved" => expect retry == first_reply
       "ERR outcome_unknown" | "" => expect retry == first_reply or retry == repeat_reply
@@ -266,7 +338,7 @@ fn expect_to_survive_faults(setup: [Step], step: Step) {
 
     power_loss()
     start([])
-    expect send("later", "SHOW cat") == expected.apply(:show(:cat))
+    expect ask("SHOW cat") == expected.apply(:show(:cat))
   })
 }
 

@@ -1,9 +1,18 @@
 // Reads a line as a request, and writes a reply as a line. README.md describes both.
+import ./access { Role }
 import ./desk { Receipt }
 import ./layer { Layer, Split, Terms }
 import ./owner { Reply, Request }
 import ./refusal { Refusal }
 import ./units { Cents, LayerName, Percent, PositiveCents, Rate, Reference, Reinstatements }
+
+pub data Login { role: Role, token: Text }
+
+pub fn parse_login(line: [u8]) -> Login {
+  text = line.utf8() else fail Refusal.bad_login
+  ["LOGIN", role, token] = text.words().list()[..] else fail Refusal.bad_login
+  Login { role: Role.from_name(role) else fail Refusal.bad_login, token }
+}
 
 pub fn parse(line: [u8]) -> Request {
   text = line.utf8() else fail Refusal.unknown_command

@@ -1,5 +1,8 @@
 // Why a request was refused. The client gets "ERR" and the case's name, and nothing has changed.
 pub type Refusal =
+  | bad_login       // The first line isn't a LOGIN with a role and one of its tokens.
+  | too_many_tries  // This address has sent too many wrong tokens.
+  | not_allowed     // The request is for another role.
   | unknown_command
   | wrong_arguments  // There are too many or too few.
   | bad_name

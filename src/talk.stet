@@ -1,34 +1,66 @@
-// Handles one connection: it reads each line, passes the request to the owner, and sends the reply.
+// Handles one connection: it signs the client in, and then passes each request to the owner and
+// sends its reply.
 import net
 import server/listener
+import ./access { Role }
 import ./owner { Reply }
 import ./protocol
+import ./refusal { Refusal }
 
 const max_line_size = 1_024
+const signed_in_idle_timeout = 30m
 
 pub const options: listener.Options = listener.Options {
-  idle_timeout: 30m,
+  idle_timeout: 30s,
   request_read_timeout: 30s,
   shutdown_timeout: 4s,
 }
 
-pub fn handle_connection(edit connection: listener.Connection) {
-  loop {
-    connection.mark_idle()  // A shutdown doesn't wait for a connection that is between requests.
-    reply = respond(connection.read_line(max_line_size))
-    connection.send("{protocol.format(reply)}\n")
+pub fn handle_connection(edit connection: listener.Connection, tokens: access.Tokens) {
+  role = sign_in(read_line(edit connection), connection.socket, tokens) catch Refusal(reason) {
+    return send_line(edit connection, protocol.format(:refused(reason)))
+  }
 
-    // The next request may wait for the disk, and this reply shouldn't wait with it.
-    connection.flush()
+  send_line(edit connection, "OK")
+  connection.idle_timeout = signed_in_idle_timeout
+  loop {
+    reply = respond(role, read_line(edit connection))
+    send_line(edit connection, protocol.format(reply))
 
     // The client may be speaking another protocol, so its later lines mustn't run as commands.
     if reply is :refused(:unknown_command) { return }
   }
 }
 
-fn respond(line: [u8]) -> Reply {
+fn sign_in(line: [u8], socket: net.Conn, tokens: access.Tokens) -> Role {
+  login = protocol.parse_login(line)
+  tokens.verify(socket, login.role, login.token)
+  login.role
+}
+
+fn respond(role: Role, line: [u8]) -> Reply {
+  // Only an underwriter loads a layer, and only a handler posts or reverses a loss.
+  claim before owner.ask(asked) {
+    match asked {
+      :show(_) => true
+      :load(_, _) => role is :underwriter
+      :post(_, _, _) | :reverse_latest(_, _) => role is :handler
+    }
+  }
+
   request = protocol.parse(line) catch reason { return :refused(reason) }
+  if not access.may_send(role, request) { return :refused(:not_allowed) }
   owner.ask(request)
+}
+
+fn read_line(edit connection: listener.Connection) -> List<u8> {
+  connection.mark_idle()  // A shutdown doesn't wait for a connection that is between requests.
+  connection.read_line(max_line_size)
+}
+
+fn send_line(edit connection: listener.Connection, line: Str) {
+  connection.send("{line}\n")
+  connection.flush()  // The next request may wait for the disk, and this reply shouldn't.
 }
 
 // The listener calls this whenever a connection ends, unless handle_connection returned normally.
