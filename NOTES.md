@@ -13,6 +13,8 @@
    premium would depend on how a claim was cut into payments.
 4. **Is the retention taken from each loss?** Here it is, and each posting is a loss of its own. So
    a claim that's posted in two instalments bears the retention twice.
+5. **Who may see and change which layers?** Each client signs in with a token for a role, and a role
+   covers every layer. So any handler can reverse a colleague's entry, and a broker sees any layer.
 
 ## Rules that must always hold
 1. Recoveries on a layer never exceed its limit times one plus its number of reinstatements.
@@ -24,3 +26,17 @@
 6. A loss that the desk has confirmed is never forgotten, and one that's sent again is never paid
    twice.
 7. Only an underwriter loads a layer, and only a claims handler posts or reverses a loss.
+
+## Other rules
+- A loss that exactly exhausts a limit leaves it at 0. The next loss that needs cover reinstates it.
+- A layer's total premium is rounded to the nearest cent, with halves up. A loss is charged the rise
+  in that total, so equal losses can differ by a cent.
+- A loss that's wholly retained or uncovered is still an entry, and becomes the latest.
+- After a reversal, the entry before it is the latest, and can be reversed too.
+- A reversed reference can't be used again on that layer, so a correction needs a new one.
+- A layer can't be amended or removed. One that was loaded wrongly has to be loaded under a new name.
+- Commands, names and references are case-sensitive.
+- The connection is closed after a failed sign-in, an unknown command, an empty line or a line of
+  over 1,024 bytes. It's also closed after 30 seconds of silence before sign-in, or 30 minutes after.
+- Entries are kept for good, and in memory. Once that's nearly full, new losses get `ERR not_saved`,
+  while `SHOW` and `REVERSE` still work.

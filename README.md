@@ -1,6 +1,87 @@
 # Treaty Capacity Desk
 
 A TCP server that keeps the cover that's left on each layer of an excess-of-loss treaty.
+Underwriters load the layers, and claims handlers post paid losses. Each reply gives the loss's
+split, the reinstatement premium and the remaining capacity, in whole cents.
+
+## Running it
 
     stet build
-    UNDERWRITERS=uma:TOKEN HANDLERS=hal:TOKEN2 tmp/main --listen 127.0.0.1:7000 --data data
+    export UNDERWRITERS=uma:example-underwriter-token HANDLERS=hal:example-handler-token
+    tmp/main --listen 127.0.0.1:7000 --data data
+
+`UNDERWRITERS`, `HANDLERS` and the optional `BROKERS` each hold comma-separated `name:token` pairs.
+Use 16 random bytes or more for a real token. Nothing is encrypted, so keep the desk on a private
+network or behind a tunnel. SIGTERM stops it, and the folder that `--data` names has all its state.
+
+In another bash shell, load a layer of $10 in excess of $1, with two reinstatements at 10%, and post
+two losses:
+
+    desk() { exec 3<> /dev/tcp/127.0.0.1/7000; printf '%s\n' "$@" >&3; head -n $# <&3; }
+    desk 'LOGIN underwriter example-underwriter-token' 'LOAD cat 100 1000 2 10%'
+    desk 'LOGIN handler example-handler-token' 'POST cat storm 800' 'POST cat flood 600'
+
+The second loss straddles the limit, so the last reply is:
+
+    OK retained=100 paid=500 uncovered=0 within_limit=300 past_limit=200 reinstated=200 premium=20 limit_left=800 reinstatements_left=1 capacity=1800 total_premium=20 latest=flood
+
+## The protocol
+A request is one line of words, and gets one line in reply.
+
+| Request | Who may send it | What it does |
+|-|-|-|
+| `LOGIN role token` | anyone, as the first line | Signs in as `underwriter`, `handler` or `broker` |
+| `LOAD layer retention limit reinstatements rate%` | underwriter | Adds a layer |
+| `POST layer reference loss` | handler | Posts a paid loss, under a reference of your choice |
+| `REVERSE layer reference` | handler | Reverses that entry, if it's the layer's latest |
+| `SHOW layer` | every role | Gives the layer's cover |
+
+- Amounts are whole cents, up to 10^15. A limit or a loss is at least 1.
+- A layer has up to 1,000 reinstatements. Its rate is from `0%` to `100%`, with up to four decimals.
+- A layer's name or a reference is 1 to 64 ASCII letters, digits or `-_./`, and begins with a letter
+  or a digit.
+
+A reply begins with `OK`, `ALREADY` or `ERR`. `OK` means that the change is on disk. `ALREADY` means
+that the same request was carried out earlier, and nothing has changed this time. So after no reply,
+or `ERR outcome_unknown`, just send the request again. Any other `ERR` changes nothing.
+`ERR not_saved` means that the server can't take the request for now, as when its disk is full, and
+src/refusal.stet lists the reasons for refusing one.
+
+The replies to `POST` and `REVERSE` give that entry's split:
+
+| Field | Meaning |
+|-|-|
+| `retained`, `paid`, `uncovered` | What the insurer keeps, what the layer pays, and what it had no capacity for |
+| `within_limit`, `past_limit` | `paid`, divided at the point where the limit in force ran out |
+| `reinstated` | The part of `paid` that came from reinstated limits and not the original one |
+| `premium` | The reinstatement premium on that part |
+
+They end with the layer's cover as it now stands, as do the replies to `LOAD` and `SHOW`:
+
+| Field | Meaning |
+|-|-|
+| `limit_left`, `reinstatements_left` | What's left of the limit in force, and how often it can be restored |
+| `capacity` | All that the layer can still pay |
+| `total_premium` | The premium on all of its entries that haven't been reversed |
+| `latest` | The entry that can be reversed, if there is one |
+
+## How far it's checked
+**Proved,** taking the library's store on trust:
+- Recoveries on a layer never exceed its limit times one plus its reinstatements. They equal the sum
+  of what was paid on the entries that haven't been reversed.
+- The retained, paid and uncovered parts of a loss add up to the loss. The retention comes first,
+  and nothing is uncovered while the layer has capacity.
+- No premium is due until the original limit is used up. A loss's premium is within a cent of the
+  rate times its reinstated part, and a layer's total is right to the nearest cent.
+- Posting a loss and then reversing it restores the layer's capacity and premium.
+- A reference is paid at most once on a layer, and a layer's terms never change.
+- A `LOAD` is only carried out for a connection whose role is underwriter, and a `POST` or a
+  `REVERSE` for one whose role is handler. Signing in to a role is only tested.
+
+**Checked on every change,** which isn't saved if it fails: a layer's total premium is the sum of
+the premiums on its entries that haven't been reversed.
+
+**Only tested:** reading requests, passing them to the right rule and writing the replies; reversing
+several entries in a row; that concurrent requests fit one order; and that confirmed changes survive
+a crash, a power loss or a disk fault. The tests compare replies with a plain model that pays a cent
+at a time.
