@@ -38,5 +38,6 @@
 - Commands, names and references are case-sensitive.
 - The connection is closed after a failed sign-in, an unknown command, an empty line or a line of
   over 1,024 bytes. It's also closed after 30 seconds of silence before sign-in, or 30 minutes after.
-- Entries are kept for good, and in memory. Once that's nearly full, new losses get `ERR not_saved`,
-  while `SHOW` and `REVERSE` still work.
+- Entries are kept for good, and in memory. Once 70% of that is used, less a little that's kept for
+  each layer's reversals, new layers and losses get `ERR not_saved`. `SHOW` and `REVERSE` still work,
+  and a repeated request still gets `ALREADY`.

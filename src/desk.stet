@@ -76,6 +76,8 @@ fn Desk.account(self, name: LayerName) -> Account {
   @accounts.get(name) else fail Refusal.no_such_layer
 }
 
+pub fn Desk.layer_count(self) -> Size { @accounts.size() }
+
 pub fn Desk.show(self, name: LayerName) -> Receipt { Receipt { account: @account(name) } }
 
 pub fn Desk.load(edit self, name: LayerName, terms: Terms) -> Receipt {

@@ -1,6 +1,7 @@
 // The one task that works on the desk. Every connection sends its requests here, and they're
 // carried out one at a time, in order of arrival.
 import error
+import server/config
 import server/mailbox
 import server/rules
 import ./desk { database, Desk, Receipt }
@@ -20,6 +21,12 @@ pub type Reply =
   | not_saved        // The disk or the memory is full, or the server is stopping.
   | outcome_unknown  // The change may or may not have been saved.
 
+// A reversal makes its account's row grow if the entry before it has a longer reference. That's at
+// most 63 bytes however many are reversed, and this allows for the store's own overhead too.
+const bytes_kept_for_each_layer = 128
+
+type MemoryIsFull {}
+
 pub shared port Requests = mailbox.Mailbox<Request, Reply>
 
 // Runs the owner until its task is canceled.
@@ -34,6 +41,10 @@ fn answer(request: Request) -> Reply {
   receipt = carry_out(request) catch e {
     return match e {
       Refusal(reason) => :refused(reason)
+      MemoryIsFull(_) => {
+        Log.line("can't carry out a request: memory is nearly full")
+        :not_saved
+      }
       error.Error(failure) => reply_to_failure(failure)
     }
   }
@@ -44,15 +55,30 @@ fn answer(request: Request) -> Reply {
 fn carry_out(request: Request) -> Receipt {
   match request {
     :show(name) => database.state().show(name)
-    :load(name, terms) => save(state => state.load(name, terms))
-    :post(name, reference, loss) => save(state => state.post(name, reference, loss))
+    :load(name, terms) => add(state => state.load(name, terms))
+    :post(name, reference, loss) => add(state => state.post(name, reference, loss))
     :reverse_latest(name, reference) => save(state => state.reverse_latest(name, reference))
   }
 }
 
+// Saves a change that adds a row, unless that would leave too little memory for reversals. A repeat
+// adds nothing, so it's still answered.
+fn add(change: pure fn(edit Desk) -> Receipt fails Refusal uses nothing) -> Receipt {
+  kept = database.state().layer_count().checked_mul(bytes_kept_for_each_layer)
+    else panic("the layers fit in memory")
+  has_room = config.has_memory_for_growth(kept)
+  save(state => {
+    receipt = change(edit state)
+    if not has_room and not receipt.is_repeat { fail MemoryIsFull {} }
+    receipt
+  })
+}
+
 // Runs `change` on a draft of the desk, and waits until its edits are on disk. If it fails, they're
 // discarded.
-fn save(change: pure fn(edit Desk) -> Receipt fails Refusal uses nothing) -> Receipt {
+fn save(
+  change: pure fn(edit Desk) -> Receipt fails Refusal | MemoryIsFull uses nothing,
+) -> Receipt {
   database.change(rules.no_caller(), (state, _) => change(edit state))
 }
 

@@ -1,36 +1,7 @@
 #!/bin/bash
 # Runs the built server on real sockets: many handlers at once, the largest layer, a kill and a
-# clean stop. The test runner sets PROGRAM and PORT.
-set -e
-trap 'kill "$server" 2> /dev/null || true' EXIT
-
-export UNDERWRITERS=uma:secret-of-the-underwriter HANDLERS=hal:secret-of-the-handler
-
-start_server() {
-  "$PROGRAM" --listen "127.0.0.1:$PORT" --data data > ready.txt &
-  server=$!
-  for _ in $(seq 300); do
-    grep -qs listening ready.txt && return
-    sleep 0.1
-  done
-  fail "the server didn't start"
-}
-
-fail() { echo "run.sh: $1" >&2; exit 1; }
-
-# Signs in with the role $1, sends each line of standard input, and prints each reply.
-session() (
-  exec 3<> "/dev/tcp/127.0.0.1/$PORT"
-  echo "LOGIN $1 secret-of-the-$1" >&3
-  read -r -t 60 reply <&3 && [ "$reply" = OK ] || fail "couldn't sign in"
-  while read -r request; do
-    echo "$request" >&3
-    read -r -t 60 reply <&3 || fail "no reply to $request"
-    echo "$reply"
-  done
-)
-
-expect_equal() { [ "$1" = "$2" ] || fail "expected '$2' but got '$1'"; }
+# clean stop.
+source "$(dirname "$0")/helpers.bash"
 
 # Adds up the field $1 over the replies on standard input.
 total() { grep -o " $1=[0-9]*" | awk -F= '{ sum += $2 } END { print sum }'; }
@@ -59,7 +30,6 @@ exhausted="OK limit_left=0 reinstatements_left=0 capacity=0 total_premium=$((100
 # It's all still there after a kill, and can be reversed.
 kill -9 "$server"
 wait "$server" 2> /dev/null || true
-rm ready.txt
 start_server
 expect_equal "$(echo 'SHOW big' | session handler)" "$exhausted"
 seq -f 'REVERSE big loss-%g' 1001 -1 1 | session handler > /dev/null

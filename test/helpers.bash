@@ -1,0 +1,40 @@
+# What the scripts in this folder share. The test runner sets PROGRAM and PORT.
+set -e
+trap 'kill "$server" 2> /dev/null || true' EXIT
+
+export UNDERWRITERS=uma:secret-of-the-underwriter HANDLERS=hal:secret-of-the-handler
+
+start_server() {
+  rm -f ready.txt
+  "$PROGRAM" --listen "127.0.0.1:$PORT" --data data > ready.txt &
+  server=$!
+  for _ in $(seq 300); do
+    grep -qs listening ready.txt && return
+    sleep 0.1
+  done
+  fail "the server didn't start"
+}
+
+fail() { echo "$(basename "$0"): $1" >&2; exit 1; }
+
+# Signs in with the role $1, sends each line of standard input, and prints each reply.
+session() (
+  exec 3<> "/dev/tcp/127.0.0.1/$PORT"
+  echo "LOGIN $1 secret-of-the-$1" >&3
+  read -r -t 60 reply <&3 && [ "$reply" = OK ] || fail "couldn't sign in"
+  while read -r request; do
+    echo "$request" >&3
+    read -r -t 60 reply <&3 || fail "no reply to $request"
+    echo "$reply"
+  done
+)
+
+# Like `session`, but it sends all the lines without waiting for their replies, which is faster.
+pipeline() (
+  requests=$(echo "LOGIN $1 secret-of-the-$1"; cat)
+  exec 3<> "/dev/tcp/127.0.0.1/$PORT"
+  cat <<< "$requests" >&3 &
+  timeout 120 head -n "$(wc -l <<< "$requests")" <&3 | tail -n +2
+)
+
+expect_equal() { [ "$1" = "$2" ] || fail "expected '$2' but got '$1'"; }
