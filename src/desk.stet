@@ -78,9 +78,48 @@ fn Desk.account(self, name: LayerName) -> Account {
 
 pub fn Desk.layer_count(self) -> Size { @accounts.size() }
 
-pub fn Desk.show(self, name: LayerName) -> Receipt { Receipt { account: @account(name) } }
+// Whether this desk is `before`, apart from one layer's account and one of that layer's entries.
+spec fn Desk.differs_only_at(self, before: Desk, name: LayerName, reference: Reference) -> Bool {
+  (every other: LayerName {
+    if other != name { @accounts.row(other) == before.accounts.row(other) }
+  })
+    and every key: (LayerName, Reference) {
+      if key != (name, reference) { @entries.row(key) == before.entries.row(key) }
+    }
+}
+
+pub fn Desk.show(self, name: LayerName) -> Receipt {
+  claim if @accounts.row(name) is some(account) {
+    succeeds and result == Receipt { account }
+  } else {
+    fails Refusal.no_such_layer
+  }
+
+  Receipt { account: @account(name) }
+}
 
 pub fn Desk.load(edit self, name: LayerName, terms: Terms) -> Receipt {
+  spec was = (old @accounts).row(name)
+
+  // A new layer is always accepted, with all of its cover. One that's there already is left alone.
+  claim if was is some(account) {
+    identical(self, old self)
+      and if account.layer.terms == terms {
+        succeeds and result == Receipt { account, is_repeat: true }
+      } else {
+        fails Refusal.layer_exists
+      }
+  } else {
+    succeeds and result == Receipt { account: Account { layer: Layer(terms) } }
+  }
+
+  claim if succeeds { @accounts.row(name) == result.account }
+
+  claim identical(@entries, old @entries)
+  claim every other: LayerName {
+    if other != name { @accounts.row(other) == (old @accounts).row(other) }
+  }
+
   if @accounts.get(name) is some(existing) {
     if existing.layer.terms != terms { fail Refusal.layer_exists }
     return Receipt { account: existing, is_repeat: true }
@@ -105,11 +144,46 @@ pub fn Desk.post(edit self, name: LayerName, reference: Reference, loss: Positiv
       and result.account.layer.premium() == was.layer.premium() + split.premium
   }
 
+  // Its receipt has the layer's split, and it's recorded with that split as the latest entry.
+  claim if is_new and (old @accounts).row(name) is some(was) {
+    succeeds
+      and result.split == was.layer.split_of(loss)
+      and result.account.latest == reference
+      and @entries.row((name, reference))
+        == Entry { layer: name, loss, split: was.layer.split_of(loss), previous: was.latest }
+  }
+
+  // So the insurer bears just the retention, goes uncovered only once the layer is used up, and
+  // isn't charged for what the original limit pays.
+  claim if succeeds and is_new and result.split is some(split) {
+    spec layer = result.account.layer
+    split.retained == min(loss, layer.terms.retention)
+      and (split.uncovered == 0 or layer.capacity() == 0)
+      and split.premium <= split.reinstated
+      and split.reinstated == min(split.paid, max(layer.recovered - layer.terms.limit, 0))
+  }
+
   claim if succeeds { @accounts.row(name) == result.account }
 
   // No reference is paid twice.
   claim if succeeds { @entries.row((name, reference)) is not none }
   claim if not is_new { identical(self, old self) }
+
+  // A repeat gets the first split again, unless it's been reversed or is for another amount.
+  claim if (old @entries).row((name, reference)) is some(first)
+      and (old @accounts).row(name) is some(account) {
+    if first.is_reversed {
+      fails Refusal.reversed
+    } else if first.loss != loss {
+      fails Refusal.reference_used
+    } else {
+      succeeds and result == Receipt { account, split: first.split, is_repeat: true }
+    }
+  }
+
+  claim if (old @accounts).row(name) is none { fails Refusal.no_such_layer }
+  claim if fails { identical(self, old self) }
+  claim @differs_only_at(old self, name, reference)
 
   var account = @account(name)
   if @entries.get((name, reference)) is some(earlier) {

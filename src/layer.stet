@@ -119,6 +119,12 @@ pub fn Layer.pay(edit self, loss: Cents) -> Split {
   }
 }
 
+// The split that `pay` would give, for claims, which can't call a method that edits.
+pub fn Layer.split_of(self, loss: Cents) -> Split {
+  var layer = self
+  layer.pay(loss)
+}
+
 // Takes back the latest loss that the layer paid.
 pub fn Layer.take_back(edit self, split: Split) {
   require split.paid <= @recovered
