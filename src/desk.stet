@@ -201,6 +201,32 @@ pub fn Desk.post(edit self, name: LayerName, reference: Reference, loss: Positiv
 
 // The handler names the entry, so that they can't reverse one that a colleague has just posted.
 pub fn Desk.reverse_latest(edit self, name: LayerName, reference: Reference) -> Receipt {
+  // Only the latest entry is reversed. That takes back what it paid, and makes the one before it
+  // the latest. A repeat gives the same split, and changes nothing.
+  claim match ((old @accounts).row(name), (old @entries).row((name, reference))) {
+    (none, _) => fails Refusal.no_such_layer
+    (some(_), none) => fails Refusal.no_such_entry
+    (some(was), some(entry)) => if entry.is_reversed {
+      succeeds
+        and result == Receipt { account: was, split: entry.split, is_repeat: true }
+        and identical(self, old self)
+    } else if was.latest != reference {
+      fails Refusal.not_latest
+    } else {
+      succeeds
+        and not result.is_repeat
+        and result.split == entry.split
+        and result.account.layer.terms == was.layer.terms
+        and result.account.layer.capacity() == was.layer.capacity() + entry.split.paid
+        and result.account.latest == entry.previous
+        and @entries.row((name, reference)) == Entry { ..entry, is_reversed: true }
+    }
+  }
+
+  claim if succeeds { @accounts.row(name) == result.account }
+  claim if fails { identical(self, old self) }
+  claim @differs_only_at(old self, name, reference)
+
   var account = @account(name)
   entry = @entries.get((name, reference)) else fail Refusal.no_such_entry
   if entry.is_reversed {
