@@ -1,4 +1,6 @@
 // The saved layers, and what each request does to them. Nothing here waits.
+part history
+
 import server/saved_state
 import server/store
 import ./layer { Layer, Split, Terms }
@@ -63,6 +65,13 @@ pub Desk is saved_state.Stored {
       total: account => account.layer.premium(),
     )
     tx.guard_rule("a layer's premium is the sum of its entries'", premiums_match)
+
+    // These never run. They're proved of every change, apart from tests that break a rule on
+    // purpose.
+    if not tx.skips_proof {
+      proved require if before.is_valid() { after.is_valid() }
+      proved require if before.is_valid() { premiums_match }
+    }
   }
 }
 
@@ -120,6 +129,9 @@ pub fn Desk.load(edit self, name: LayerName, terms: Terms) -> Receipt {
     if other != name { @accounts.row(other) == (old @accounts).row(other) }
   }
 
+  claim if (old self).is_valid() { @is_valid() }
+
+  spec before = self
   if @accounts.get(name) is some(existing) {
     if existing.layer.terms != terms { fail Refusal.layer_exists }
     return Receipt { account: existing, is_repeat: true }
@@ -127,6 +139,7 @@ pub fn Desk.load(edit self, name: LayerName, terms: Terms) -> Receipt {
 
   account = Account { layer: Layer(terms) }
   @accounts.insert(name, account)
+  proof loading_keeps_valid(before, self, name, account)
   Receipt { account }
 }
 
@@ -184,7 +197,9 @@ pub fn Desk.post(edit self, name: LayerName, reference: Reference, loss: Positiv
   claim if (old @accounts).row(name) is none { fails Refusal.no_such_layer }
   claim if fails { identical(self, old self) }
   claim @differs_only_at(old self, name, reference)
+  claim if (old self).is_valid() { @is_valid() }
 
+  spec before = self
   var account = @account(name)
   if @entries.get((name, reference)) is some(earlier) {
     if earlier.is_reversed { fail Refusal.reversed }
@@ -196,6 +211,7 @@ pub fn Desk.post(edit self, name: LayerName, reference: Reference, loss: Positiv
   @entries.insert((name, reference), Entry { layer: name, loss, split, previous: account.latest })
   account.latest = reference
   @accounts.put(name, account)
+  proof posting_keeps_valid(before, self, name, reference)
   Receipt { account, split }
 }
 
@@ -223,10 +239,19 @@ pub fn Desk.reverse_latest(edit self, name: LayerName, reference: Reference) -> 
     }
   }
 
+  // It takes back the entry's premium too.
+  claim if (old self).is_valid() and succeeds and not result.is_repeat {
+    (old @accounts).row(name) is some(was)
+      and result.split is some(split)
+      and result.account.layer.premium() == was.layer.premium() - split.premium
+  }
+
   claim if succeeds { @accounts.row(name) == result.account }
   claim if fails { identical(self, old self) }
   claim @differs_only_at(old self, name, reference)
+  claim if (old self).is_valid() { @is_valid() }
 
+  spec before = self
   var account = @account(name)
   entry = @entries.get((name, reference)) else fail Refusal.no_such_entry
   if entry.is_reversed {
@@ -242,6 +267,7 @@ pub fn Desk.reverse_latest(edit self, name: LayerName, reference: Reference) -> 
   account.latest = entry.previous
   @entries.put((name, reference), Entry { ..entry, is_reversed: true })
   @accounts.put(name, account)
+  proof reversing_keeps_valid(before, self, name, reference)
   Receipt { account, split: entry.split }
 }
 

@@ -125,6 +125,12 @@ pub fn Layer.split_of(self, loss: Cents) -> Split {
   layer.pay(loss)
 }
 
+// The layer as it was before it paid `split`, or none if it hasn't paid that much. It's for claims.
+pub fn Layer.before(self, split: Split) -> Layer? {
+  if split.paid > @recovered { return none }
+  Layer { terms: @terms, recovered: @recovered - split.paid }
+}
+
 // Takes back the latest loss that the layer paid.
 pub fn Layer.take_back(edit self, split: Split) {
   require split.paid <= @recovered
