@@ -71,6 +71,7 @@ pub Desk is saved_state.Stored {
     if not tx.skips_proof {
       proved require if before.is_valid() { after.is_valid() }
       proved require if before.is_valid() { premiums_match }
+      proved require after.follows(before)
     }
   }
 }
@@ -239,6 +240,11 @@ pub fn Desk.reverse_latest(edit self, name: LayerName, reference: Reference) -> 
     }
   }
 
+  // The latest entry can always be reversed.
+  claim if (old self).is_valid() and (old @accounts).row(name)?.latest == reference {
+    succeeds and not result.is_repeat
+  }
+
   // It takes back the entry's premium too.
   claim if (old self).is_valid() and succeeds and not result.is_repeat {
     (old @accounts).row(name) is some(was)
@@ -287,4 +293,48 @@ pub fn reversal_undoes_posting(
   _ = desk.post(name, reference, loss)
   receipt = desk.reverse_latest(name, reference)
   receipt.account == before and desk.account(name) == before
+}
+
+// Nothing calls this either. It's the same rule with any number of changes in between, on this
+// layer or on others: `later` is any desk that could come after the posting. Reversing the loss
+// there leaves the account as it was before the posting, with just the same entries standing. So it
+// can't be reversed from under a later loss.
+pub fn reversal_undoes_posting_later(
+  edit desk: Desk,
+  edit later: Desk,
+  name: LayerName,
+  reference: Reference,
+  loss: PositiveCents,
+) -> ProofOnly<Bool> fails nothing {
+  claim result
+
+  spec before = desk
+  posting = desk.post(name, reference, loss) catch _ { return proof_only(true) }
+  spec comes_later = before.is_valid() and later.is_valid() and later.follows(desk)
+  spec before_reversal = later
+  reversal = later.reverse_latest(name, reference) catch _ { return proof_only(true) }
+  if posting.is_repeat or reversal.is_repeat { return proof_only(true) }
+
+  proof {
+    if comes_later {
+      follows_in_turn(before, desk, before_reversal)
+      follows_in_turn(before, before_reversal, later)
+      latest_decides_account(before, later, name)
+    }
+  }
+
+  proof_only(
+    if comes_later {
+      before.accounts.row(name) == reversal.account
+        and every other: Reference { later.stands(name, other) == before.stands(name, other) }
+    }
+  )
+}
+
+// Nor this. Its claim is that the `panic` in `reverse_latest` can't be reached.
+pub fn reversal_never_panics(edit desk: Desk, name: LayerName, reference: Reference) {
+  proved require desk.is_valid()
+  claim never panics
+
+  _ = desk.reverse_latest(name, reference)
 }

@@ -53,6 +53,22 @@ spec fn Desk.keeps_entries(self, earlier: Desk) -> Bool {
   }
 }
 
+// Whether this desk could come after `earlier`. `Desk.rules` proves that of each change, and
+// `follows_in_turn` extends it to any number of them.
+spec fn Desk.follows(self, earlier: Desk) -> Bool {
+  @keeps_entries(earlier) and every name: LayerName {
+    if earlier.accounts.row(name) is some(was) {
+      @accounts.row(name)?.layer.terms == was.layer.terms
+    }
+  }
+}
+
+pub proof fn follows_in_turn(first: Desk, second: Desk, third: Desk) {
+  require second.follows(first), third.follows(second)
+
+  claim third.follows(first)
+}
+
 // ## Each change keeps a desk valid
 
 proof fn still_leads_to(
@@ -213,6 +229,68 @@ proof fn reversing_keeps_valid(before: Desk, after: Desk, name: LayerName, refer
       }
 
       history_makes_valid(after, name, now, History { references: earlier })
+    }
+  }
+}
+
+// ## Whenever a layer has the same latest entry, it's in the same state
+
+proof fn latest_decides_history(
+  desk: Desk,
+  name: LayerName,
+  a: Account,
+  a_history: [Reference],
+  b: Account,
+  b_history: [Reference],
+) {
+  require desk.leads_to(name, a, a_history), desk.leads_to(name, b, b_history)
+  require a.latest == b.latest, a.layer.terms == b.layer.terms
+
+  claim a == b and a_history == b_history
+
+  if a.latest is some(latest)
+      and desk.entries.row((name, latest)) is some(entry)
+      and a.layer.before(entry.split) is some(a_layer)
+      and b.layer.before(entry.split) is some(b_layer) {
+    latest_decides_history(
+      desk,
+      name,
+      Account { layer: a_layer, latest: entry.previous },
+      a_history[..a_history.size - 1],
+      Account { layer: b_layer, latest: entry.previous },
+      b_history[..b_history.size - 1],
+    )
+  }
+}
+
+proof fn latest_decides_account(earlier: Desk, later: Desk, name: LayerName) {
+  require earlier.is_valid(), later.is_valid(), later.follows(earlier)
+  require earlier.accounts.row(name) is some(was) and later.accounts.row(name)?.latest == was.latest
+
+  claim later.accounts.row(name) == earlier.accounts.row(name)
+  claim every reference: Reference {
+    later.stands(name, reference) == earlier.stands(name, reference)
+  }
+
+  if earlier.accounts.row(name) is some(was) and later.accounts.row(name) is some(now) {
+    prove earlier.is_valid_at(name) and later.is_valid_at(name)
+    prove every first: History {
+      if earlier.has_history(name, was, first.references) {
+        every second: History {
+          if later.has_history(name, now, second.references) {
+            was == now and first.references == second.references
+          }
+        }
+      }
+    } by {
+      still_leads_to(earlier, later, name, was, first.references)
+      prove every second: History {
+        if later.has_history(name, now, second.references) {
+          was == now and first.references == second.references
+        }
+      } by {
+        latest_decides_history(later, name, was, first.references, now, second.references)
+      }
     }
   }
 }
