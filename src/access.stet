@@ -31,6 +31,16 @@ pub fn read_tokens() -> Tokens {
 
 // Fails unless `token` is one of that role's.
 pub fn Tokens.verify(self, socket: net.Conn, role: Role, token: Str) {
+  claim if succeeds {
+    any auth_throttle.verify_token_text(_, checked, known) returned outcome {
+      outcome is :valid(_) and checked == token and match role {
+        :underwriter => identical(known, @underwriters)
+        :handler => identical(known, @handlers)
+        :broker => identical(known, @brokers)
+      }
+    }
+  }
+
   accepted = match role {
     :underwriter => @underwriters
     :handler => @handlers

@@ -17,6 +17,13 @@ import ./desk { database }
 import ./owner { Requests }
 import ./talk
 
+// There's one way to the saved data, so no later code can go round the checks of a client's role.
+claim never uses talk.respond except [talk.handle_connection]
+claim never uses owner.ask except [talk.respond]
+claim never uses mailbox.call except [owner.ask]
+claim never uses owner.carry_out except [owner.serve]
+claim never uses saved_state.Database.change except [owner.carry_out]
+
 data Options is cli.Cli {
   listen: net.Address,  // where clients connect
   data: cli.File?,      // the folder that holds the layers (data by default)

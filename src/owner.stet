@@ -53,6 +53,13 @@ fn answer(request: Request) -> Reply {
 }
 
 fn carry_out(request: Request) -> Receipt {
+  // Each change is made by the request for it, with that request's own arguments.
+  claim before Desk.load(_, name, terms) { request == :load(name, terms) }
+  claim before Desk.post(_, name, reference, loss) { request == :post(name, reference, loss) }
+  claim before Desk.reverse_latest(_, name, reference) {
+    request == :reverse_latest(name, reference)
+  }
+
   match request {
     :show(name) => database.state().show(name)
     :load(name, terms) => add(state => state.load(name, terms))

@@ -17,6 +17,13 @@ pub const options: listener.Options = listener.Options {
 }
 
 pub fn handle_connection(edit connection: listener.Connection, tokens: access.Tokens) {
+  // A request only runs in a role whose token the client has shown, and once its whole line is in.
+  claim before respond(acting, line) {
+    access.Tokens.verify(role: acting) returned _
+      and last listener.Connection.read_line returned whole
+      and whole == line
+  }
+
   role = sign_in(read_line(edit connection), connection.socket, tokens) catch Refusal(reason) {
     return send_line(edit connection, protocol.format(:refused(reason)))
   }
@@ -47,6 +54,10 @@ fn respond(role: Role, line: [u8]) -> Reply {
       :post(_, _, _) | :reverse_latest(_, _) => role is :handler
     }
   }
+
+  // What's carried out is the request that the line spells, and only once.
+  claim before owner.ask(asked) { protocol.parse(line) returns request and request == asked }
+  claim owner.ask.calls.size <= 1
 
   request = protocol.parse(line) catch reason { return :refused(reason) }
   if not access.may_send(role, request) { return :refused(:not_allowed) }
