@@ -1,9 +1,11 @@
 // These tests run the real main on a simulated network, disk and clock.
 import concurrency_check
+import net
 import sim
 import tasks
 import server/scenarios {
-  checkpoint, close, power_loss, send_sigterm, set_disk_fault, start, wait, write_bytes,
+  checkpoint, close, count_writes_containing, power_loss, send_sigterm, set_disk_fault, start, wait,
+  write_bytes,
 }
 import ./model { Model, Step }
 
@@ -278,6 +280,94 @@ test "a client has 30 seconds to sign in, and can then be silent for 30 minutes"
     expect not write_bytes("ann", "", 29m).is_closed()
     expect write_bytes("ann", "", 1m).is_closed()
   })
+}
+
+// Returns the reply to a first line, which has to close the connection.
+fn refusal_of_login(line: [u8]) -> Text {
+  reply = write_bytes("stranger", concat([line, "\nSHOW cat\n"]), 1s)
+  expect reply.is_closed()
+  close("stranger")
+  reply.bytes().utf8_lossy()
+}
+
+// Wrong tokens are only counted for a public address, and a scene's clients are all local. So once
+// the listener has taken the connection, this changes the address that the sign-in sees.
+fn log_in_from_the_internet(token: Str) -> Text {
+  _ = write_bytes("remote", "", 1ms)
+  Net.peer_key.answer_next(net.PeerKey { network: 1, subnet: 1, is_public: true })
+  reply = write_bytes("remote", "LOGIN handler {token}\n", 1s)
+  expect reply.is_closed() == (reply.bytes() != "OK\n")
+  close("remote")
+  reply.bytes().utf8_lossy().trim_end()
+}
+
+test "an address that keeps guessing has to wait, but a long token still signs in" {
+  with_server(() => {
+    for i in 0..30 {
+      expect log_in_from_the_internet("guess-{i}") == "ERR bad_login"
+    }
+
+    expect log_in_from_the_internet("guess") == "ERR too_many_tries"
+    expect log_in_from_the_internet("secret-of-the-handler") == "OK"
+
+    wait(2s)
+    expect log_in_from_the_internet("guess") == "ERR bad_login"
+    expect log_in_from_the_internet("guess") == "ERR too_many_tries"
+  })
+}
+
+test "a token signs in to its own role alone, and a near miss learns nothing" {
+  with_server(() => {
+    for role in access.Role.all {
+      for owner in access.Role.all.filter(other => other != role) {
+        expect refusal_of_login("LOGIN {role} secret-of-the-{owner}") == "ERR bad_login\n"
+      }
+
+      token = "secret-of-the-{role}"
+      for guess in [token.first_bytes(token.size - 1), "{token}x", token.upper_ascii()] {
+        expect refusal_of_login("LOGIN {role} {guess}") == "ERR bad_login\n"
+      }
+
+      expect refusal_of_login(concat(["LOGIN {role} {token}", [0xff]])) == "ERR bad_login\n"
+    }
+  })
+}
+
+test "no token is logged, printed or saved, even one that's sent by mistake" {
+  with_server(() => {
+    since = checkpoint()
+    power_loss()
+    start([])
+    load_cat()
+    _ = ask("POST cat storm 800")
+    _ = refusal_of_login("LOGIN underwriter secret-of-the-handler")
+    _ = refusal_of_login("secret-of-the-broker")
+    expect ask("LOGIN underwriter secret-of-the-underwriter") == "ERR unknown_command"
+    send_sigterm()
+
+    expect since.places_reached("secret-of").is_empty()
+    expect not since.output().contains("secret-of")
+    expect count_writes_containing("secret-of") == 0
+
+    // These show that the searches do find a text that's there.
+    expect since.output().contains("listening") and count_writes_containing("storm") > 0
+    expect since.places_reached("backup") == [:log]
+  })
+}
+
+test "brokers are optional, and without them nobody signs in as one" {
+  scenarios.run(
+    main,
+    settings: [
+      "--listen", "127.0.0.1:8090", "UNDERWRITERS=uma:secret-of-the-underwriter",
+      "HANDLERS=hal:secret-of-the-handler",
+    ],
+    () => {
+      load_cat()
+      expect refusal_of_login("LOGIN broker secret-of-the-broker") == "ERR bad_login\n"
+      expect refusal_of_login("LOGIN broker secret-of-the-handler") == "ERR bad_login\n"
+    },
+  )
 }
 
 // ## Several handlers at once

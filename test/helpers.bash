@@ -8,6 +8,10 @@ start_server() {
   rm -f ready.txt
   "$PROGRAM" --listen "127.0.0.1:$PORT" --data data > ready.txt &
   server=$!
+  wait_until_listening
+}
+
+wait_until_listening() {
   for _ in $(seq 300); do
     grep -qs listening ready.txt && return
     sleep 0.1
