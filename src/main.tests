@@ -39,9 +39,13 @@ fn sign_in_handlers(count: Size) {
   for i in 0..count { sign_in("handler-{i}", "handler") }
 }
 
+fn role_for(request: Str) -> Str {
+  if request.starts_with("LOAD") { "underwriter" } else { "handler" }
+}
+
 // Sends one request on a connection of its own, in the role that the request needs.
 fn ask(request: Str) -> Text {
-  sign_in("once", if request.starts_with("LOAD") { "underwriter" } else { "handler" })
+  sign_in("once", role_for(request))
   reply = send("once", request)
   close("once")
   reply
@@ -445,6 +449,72 @@ test "a loss that can't be saved uses no cover, and the desk still answers" {
   })
 }
 
+test "a layer that can't be saved doesn't take its name" {
+  with_server(() => {
+    set_disk_fault(:full)
+    expect ask("LOAD cat 0 1 0 0%") == "ERR not_saved"
+    expect ask("SHOW cat") == "ERR no_such_layer"
+
+    set_disk_fault(:ok)
+    load_cat()
+  })
+}
+
+test "a change whose sync fails isn't confirmed or shown, and a retry makes it last" {
+  with_server(() => {
+    load_cat()
+    _ = ask("POST cat storm 800")
+    (request, look) = each(
+      ("LOAD new 0 1 0 0%", "SHOW new"),
+      ("POST cat flood 600", "SHOW cat"),
+      ("REVERSE cat storm", "SHOW cat"),
+    )
+    before = ask(look)
+    set_disk_fault(:error)
+    expect ask(request) == "ERR outcome_unknown"
+    expect ask(look) == before
+
+    set_disk_fault(:ok)
+    expect ask(request).starts_with("OK ")
+    after = ask(look)
+    expect after != before
+
+    power_loss()
+    start([])
+    expect ask(look) == after
+  })
+}
+
+test "a request that a shutdown cuts off is told the truth" {
+  with_server(() => {
+    load_cat()
+    sign_in_handlers(4)
+    set_disk_fault(:slow(1500ms))
+    (replies, _) = tasks.all(
+      () => tasks.map_index(4, i => send("handler-{i}", "POST cat loss-{i} 200")),
+      () => {
+        wait(100ms)
+        send_sigterm()
+      },
+    )
+    set_disk_fault(:ok)
+    start([])
+
+    // The disk is too slow for them all, so one is being saved and one is still in line.
+    expect replies.has("ERR outcome_unknown") and replies.has("ERR not_saved")
+    for i, reply in replies {
+      retry = ask("POST cat loss-{i} 200")
+      match reply {
+        "ERR not_saved" => expect retry.starts_with("OK ")
+        "ERR outcome_unknown" => expect retry.starts_with("OK ") or retry.starts_with("ALREADY ")
+        else => expect reply.starts_with("OK ") and retry.starts_with("ALREADY ")
+      }
+    }
+
+    expect ask("SHOW cat").contains(" capacity=2600 ")
+  })
+}
+
 test "a shutdown answers the requests that are in line" {
   with_server(() => {
     load_cat()
@@ -470,7 +540,7 @@ fn expect_to_survive_faults(setup: [Step], step: Step) {
 
     first_reply = expected.apply(step)
     repeat_reply = expected.apply(step)
-    sign_in("during", "handler")
+    sign_in("during", role_for(step.line()))
     reply = simulate(() => send("during", step.line()))
     retry = ask(step.line())
     match reply {
@@ -487,6 +557,10 @@ fn expect_to_survive_faults(setup: [Step], step: Step) {
 
 const small_layer = model.Terms { retention: 1, limit: 8, reinstatements: 1, percent: 50 }
 
+test "whatever fails, a confirmed layer is kept, and a retried one is loaded once" {
+  expect_to_survive_faults([], :load(:cat, small_layer))
+}
+
 test "whatever fails, a confirmed loss is kept, and a retried one is paid once" {
   expect_to_survive_faults([:load(:cat, small_layer)], :post(:cat, :storm, 13))
 }
@@ -497,3 +571,29 @@ test "whatever fails, a confirmed reversal is kept, and a retried one takes back
     :undo(:cat, :flood),
   )
 }
+
+test "whatever fails, losses that are posted at once and then retried are each paid once" {
+  with_server(() => {
+    load_cat()
+    sign_in_handlers(3)
+
+    // The first two handlers post the same loss.
+    requests: List<Text> = ["POST cat storm 800", "POST cat storm 800", "POST cat flood 600"]
+    replies = simulate(() => tasks.map_index(3, i => send("handler-{i}", requests[i])))
+    expect replies[..2].count(reply => reply.starts_with("OK ")) <= 1
+
+    for i, reply in replies {
+      retry = ask(requests[i])
+      if reply.starts_with("OK ") or reply.starts_with("ALREADY ") {
+        expect retry.starts_with("ALREADY ") and split_in(retry) == split_in(reply)
+      }
+    }
+
+    power_loss()
+    start([])
+    expect ask("SHOW cat").contains(" capacity=1800 total_premium=20 ")
+  })
+}
+
+// The seven fields that follow a reply's first word.
+fn split_in(reply: Str) -> Text { reply.words().list()[1..8].join(" ") }
