@@ -318,7 +318,6 @@ pub fn reversal_undoes_posting_later(
   proof {
     if comes_later {
       follows_in_turn(before, desk, before_reversal)
-      follows_in_turn(before, before_reversal, later)
       latest_decides_account(before, later, name)
     }
   }

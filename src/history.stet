@@ -5,6 +5,7 @@
 // `previous`.
 part of desk
 
+// This is a spec type so that a history can be of any length.
 spec data History { references: [Reference] }
 
 // A new desk is valid, and `Desk.rules` proves that every change keeps it so.
@@ -116,7 +117,6 @@ proof fn untouched_layer_stays_valid(before: Desk, after: Desk, name: LayerName)
     } by {
       spec history = found.references
       still_leads_to(before, after, name, account, history)
-      history_makes_valid(after, name, account, History { references: history })
     }
   }
 }
@@ -191,6 +191,8 @@ proof fn posting_keeps_valid(before: Desk, after: Desk, name: LayerName, referen
       }
 
       prove after.has_history(name, now, history + [reference])
+
+      // The new history is the old one with this entry at its end.
       history_makes_valid(after, name, now, History { references: history + [reference] })
     }
   }
@@ -211,23 +213,15 @@ proof fn reversing_keeps_valid(before: Desk, after: Desk, name: LayerName, refer
   if before.is_valid()
       and before.accounts.row(name) is some(was)
       and after.accounts.row(name) is some(now) {
-    prove after.keeps_entries(before)
     other_layers_stay_valid(before, after, name, reference)
-    prove before.is_valid_at(name)
     prove every found: History {
       if before.has_history(name, was, found.references) { after.is_valid_at(name) }
     } by {
       spec history = found.references
       spec earlier = history[..history.size - 1]
-      prove history == earlier + [reference]
       still_leads_to(before, after, name, now, earlier)
-      prove not earlier.has(reference)
-      prove every other: Reference { after.stands(name, other) == earlier.has(other) } by {
-        prove before.stands(name, other) == history.has(other)
-        prove history.has(other) == (earlier.has(other) or other == reference)
-        cases other == reference
-      }
 
+      // The new history is the old one without its last entry.
       history_makes_valid(after, name, now, History { references: earlier })
     }
   }
@@ -273,7 +267,6 @@ proof fn latest_decides_account(earlier: Desk, later: Desk, name: LayerName) {
   }
 
   if earlier.accounts.row(name) is some(was) and later.accounts.row(name) is some(now) {
-    prove earlier.is_valid_at(name) and later.is_valid_at(name)
     prove every first: History {
       if earlier.has_history(name, was, first.references) {
         every second: History {
