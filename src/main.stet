@@ -17,7 +17,7 @@ import ./desk { database }
 import ./owner { Requests }
 import ./talk
 
-// There's one way to the saved data, so no later code can go round the checks of a client's role.
+// There's one way to `database.change`, so later code can't call it without a check of the role.
 claim never uses talk.respond except [talk.handle_connection]
 claim never uses owner.ask except [talk.respond]
 claim never uses mailbox.call except [owner.ask]

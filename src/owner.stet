@@ -34,10 +34,14 @@ pub fn serve() { mailbox.serve(Requests, request => answer(request)) }
 
 // Waits in line for the owner's reply. A change is on disk by the time that it's `:done`.
 pub fn ask(request: Request) -> Reply {
+  claim before mailbox.call<Request, Reply>(_, sent, _) { sent == request }
+
   mailbox.call(Requests, request, is_read_only: request is :show(_)) catch e { reply_to_failure(e) }
 }
 
 fn answer(request: Request) -> Reply {
+  claim before carry_out(given) { given == request }
+
   receipt = carry_out(request) catch e {
     return match e {
       Refusal(reason) => :refused(reason)
@@ -53,7 +57,8 @@ fn answer(request: Request) -> Reply {
 }
 
 fn carry_out(request: Request) -> Receipt {
-  // Each change is made by the request for it, with that request's own arguments.
+  // Each of these is only called for its own request, with that request's arguments.
+  claim before Desk.show(_, name) { request == :show(name) }
   claim before Desk.load(_, name, terms) { request == :load(name, terms) }
   claim before Desk.post(_, name, reference, loss) { request == :post(name, reference, loss) }
   claim before Desk.reverse_latest(_, name, reference) {
