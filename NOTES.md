@@ -38,6 +38,10 @@
 - Commands, names and references are case-sensitive.
 - The connection is closed after a failed sign-in, an unknown command, an empty line or a line of
   over 1,024 bytes. It's also closed after 30 seconds of silence before sign-in, or 30 minutes after.
+- A line that has no newline when its connection ends isn't carried out.
+- After 30 wrong tokens, a public address gets `ERR too_many_tries`, with one more try every 2
+  seconds. Private addresses aren't limited, and nor is a token of 16 bytes or more.
+- Once the server has no room for another connection, a new one gets `ERR too_many_connections`.
 - Entries are kept for good, and in memory. Once 70% of that is used, less a little that's kept for
-  each layer's reversals, new layers and losses get `ERR not_saved`. `SHOW` and `REVERSE` still work,
-  and a repeated request still gets `ALREADY`.
+  each layer's reversals, new layers and losses get `ERR not_saved`. `SHOW` and `REVERSE` still
+  work, and a repeated request still gets `ALREADY`.

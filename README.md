@@ -66,22 +66,47 @@ They end with the layer's cover as it now stands, as do the replies to `LOAD` an
 | `latest` | The entry that can be reversed, if there is one |
 
 ## How far it's checked
-**Proved,** taking the library's store on trust:
-- Recoveries on a layer never exceed its limit times one plus its reinstatements. They equal the sum
-  of what was paid on the entries that haven't been reversed.
+**Proved** of a layer's arithmetic:
+- Recoveries on a layer never exceed its limit times one plus its reinstatements.
 - The retained, paid and uncovered parts of a loss add up to the loss. The retention comes first,
   and nothing is uncovered while the layer has capacity.
 - No premium is due until the original limit is used up. A loss's premium is within a cent of the
   rate times its reinstated part, and a layer's total is right to the nearest cent.
-- Posting a loss and then reversing it restores the layer's capacity and premium.
-- A reference is paid at most once on a layer, and a layer's terms never change.
-- A `LOAD` is only carried out for a connection whose role is underwriter, and a `POST` or a
-  `REVERSE` for one whose role is handler. Signing in to a role is only tested.
 
-**Checked on every change,** which isn't saved if it fails: a layer's total premium is the sum of
-the premiums on its entries that haven't been reversed.
+**Proved** of what each request does to the desk:
+- A new loss on a loaded layer is given that split, and becomes the layer's latest entry. A
+  reference is paid at most once on a layer, and a repeat gets the first split again, unless it was
+  reversed.
+- The latest entry can always be reversed, and no other can. That leaves the layer's capacity and
+  premium as they were before the posting, with the same entries standing, whatever was done in
+  between on that layer or on others. A reversal never panics.
+- A new layer starts with all of its cover, and `SHOW` gives a layer as it stands.
+- A request leaves other layers and entries alone, and one that's repeated or refused changes
+  nothing.
 
-**Only tested:** reading requests, passing them to the right rule and writing the replies; reversing
-several entries in a row; that concurrent requests fit one order; and that confirmed changes survive
-a crash, a power loss or a disk fault. The tests compare replies with a plain model that pays a cent
-at a time.
+**Proved** of every change that's saved, including any that's added later:
+- A layer is never removed or given other terms, and an entry only changes by being reversed.
+- A layer's recoveries and its premium are the sums over its entries that haven't been reversed.
+
+Those rules are also checked on every change, which isn't saved if it breaks one.
+
+**Proved** of a connection:
+- A `LOAD` is only carried out once an underwriter's token has been accepted on it, and a `POST` or
+  a `REVERSE` once a handler's has. No other code calls the store's `change`.
+- A request is only carried out when its whole line has arrived, and with the arguments that were
+  read from that line.
+
+**Where the proofs stop.** They take the library's store, mailbox, line reader and token check on
+trust. Those about reversals and the sum of the premiums hold for a desk that started empty and was
+only changed by this program, since data isn't audited as it's read at startup. They don't say that
+a change gets saved, and a full disk or memory can still refuse it.
+
+**Only tested:**
+- Reading a line's words and numbers, and writing the replies. The tests compare replies with a
+  plain model that pays a cent at a time.
+- That concurrent requests fit one order.
+- That a confirmed `LOAD`, `POST` or `REVERSE` survives a crash, a power loss or a disk fault, and
+  that `ERR not_saved` changes nothing.
+- That each setting's tokens sign in to its role, that no token is logged or saved, and the limits
+  on wrong tokens, connections and silence.
+- That `SHOW`, `REVERSE` and a repeated `POST` still work when memory is nearly full.
