@@ -1,10 +1,13 @@
 #!/bin/bash
-# Fills the built server's memory with losses, and then crowds it with connections. A handler who is
-# signed in can still work, and others can sign in once the crowd has left.
+# Fills the built server's memory with losses, and then crowds it with connections of each kind.
+# A handler who is signed in can still work, others can sign in once the crowd has left, and nothing
+# is ever stopped for lack of memory.
 source "$(dirname "$0")/helpers.bash"
 
+trap '' PIPE  # A write to a connection that was turned away mustn't end the script.
 export STET_MEMORY=16M
 crowd_size=600  # More than the server has room for.
+least_admitted=45
 
 # Sends the line $2 on the open connection $1, and prints the reply.
 ask() {
@@ -13,11 +16,37 @@ ask() {
   echo "$reply"
 }
 
-# Each join_ function adds one connection to the crowd.
-join_silent() {
+connect() {
   exec {connection}<> "/dev/tcp/127.0.0.1/$PORT"
   crowd+=($connection)
 }
+
+# Opens connections that send $1 and never sign in. The server may close any of them.
+gather_strangers() {
+  for _ in $(seq "$crowd_size"); do
+    connect
+    printf '%s' "$1" >&$connection 2> /dev/null || true
+  done
+}
+
+# Signs handlers in until the server is full. Then each sends $1, and doesn't read the replies.
+gather_handlers() {
+  admitted=()
+  for _ in $(seq "$crowd_size"); do
+    connect
+    reply=$(ask "$connection" 'LOGIN handler secret-of-the-handler')
+    if [ "$reply" = OK ]; then admitted+=($connection); continue; fi
+    expect_equal "$reply" "ERR too_many_connections"
+    [ ${#admitted[@]} -lt "$least_admitted" ] || break
+    sleep 0.1  # The last crowd may still be leaving.
+  done
+  expect_equal "$reply" "ERR too_many_connections"
+  [ ${#admitted[@]} -ge "$least_admitted" ] || fail "only ${#admitted[@]} handlers were admitted"
+  for connection in "${admitted[@]}"; do printf '%s' "$1" >&$connection; done
+}
+
+# Prints the line $2, $1 times.
+repeat() { seq "$1" | sed "s/.*/$2/"; }
 
 expect_handler_can_work() {
   reply=$(ask "$handler" "SHOW $layer")
@@ -50,9 +79,21 @@ expect_equal "$(sort -u replies.txt)" "ERR not_saved"
 exec {handler}<> "/dev/tcp/127.0.0.1/$PORT"
 expect_equal "$(ask "$handler" 'LOGIN handler secret-of-the-handler')" OK
 
-crowd=()
-for _ in $(seq "$crowd_size"); do join_silent; done
-sleep 1
-expect_handler_can_work
-for connection in "${crowd[@]}"; do exec {connection}>&-; done
-expect_newcomer_can_work
+# The arguments are the command that gathers the crowd.
+expect_to_survive() {
+  crowd=()
+  "$@"
+  sleep 1
+  expect_handler_can_work
+  for connection in "${crowd[@]}"; do exec {connection}>&-; done
+  expect_newcomer_can_work
+  if grep 'task stopped' server.log >&2; then fail "$1 ran the server out of memory"; fi
+}
+
+expect_to_survive gather_strangers ''
+expect_to_survive gather_strangers "$(printf '%01000d' 0)"
+expect_to_survive gather_strangers $'LOGIN handler guess\n'
+expect_to_survive gather_handlers ''
+expect_to_survive gather_handlers "$(repeat 500 "SHOW $layer")"
+expect_to_survive gather_handlers "$(repeat 300 "POST $layer $layer 1")"
+expect_to_survive gather_handlers "$(repeat 30 "SHOW $(printf 'a %.0s' $(seq 500))")"
