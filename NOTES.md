@@ -41,7 +41,9 @@
 - A line that has no newline when its connection ends isn't carried out.
 - After 30 wrong tokens, a public address gets `ERR too_many_tries`, with one more try every 2
   seconds. Private addresses aren't limited, and nor is a token of 16 bytes or more.
-- Once the server has no room for another connection, a new one gets `ERR too_many_connections`.
-- Entries are kept for good, and in memory. Once 70% of that is used, less a little that's kept for
-  each layer's reversals, new layers and losses get `ERR not_saved`. `SHOW` and `REVERSE` still
-  work, and a repeated request still gets `ALREADY`.
+- There's room for about 3 connections for each MB of the memory limit, if there are enough file
+  descriptors. After that, a new one takes the place of one that hasn't sent its first line, or gets
+  `ERR too_many_connections`.
+- Entries are kept for good, and in memory. Once 70% of that is used, less 4 MB and a little that's
+  kept for each layer's reversals, new layers and losses get `ERR not_saved`. `SHOW` and `REVERSE`
+  still work, however many connect, and a repeated request still gets `ALREADY`.

@@ -109,4 +109,5 @@ a change gets saved, and a full disk or memory can still refuse it.
   that `ERR not_saved` changes nothing.
 - That each setting's tokens sign in to its role, that no token is logged or saved, and the limits
   on wrong tokens, connections and silence.
-- That `SHOW`, `REVERSE` and a repeated `POST` still work when memory is nearly full.
+- That `SHOW`, `REVERSE` and a repeated `POST` still work when memory is nearly full, even with
+  as many connections as the server admits.

@@ -25,6 +25,10 @@ pub type Reply =
 // most 63 bytes however many are reversed, and this allows for the store's own overhead too.
 const bytes_kept_for_each_layer = 128
 
+// Under a small memory limit, the 30% that the desk can't fill is too little for the program's
+// code, which takes up to 4 MB, as well as its connections.
+const bytes_kept_for_server = 4 << 20
+
 type MemoryIsFull {}
 
 pub shared port Requests = mailbox.Mailbox<Request, Reply>
@@ -73,10 +77,11 @@ fn carry_out(request: Request) -> Receipt {
   }
 }
 
-// Saves a change that adds a row, unless that would leave too little memory for reversals. A repeat
-// adds nothing, so it's still answered.
+// Saves a change that adds a row, unless that would leave too little memory for other requests. A
+// repeat adds nothing, so it's still answered.
 fn add(change: pure fn(edit Desk) -> Receipt fails Refusal uses nothing) -> Receipt {
-  kept = database.state().layer_count().checked_mul(bytes_kept_for_each_layer)
+  layers = database.state().layer_count()
+  kept = layers.checked_mul(bytes_kept_for_each_layer)?.checked_add(bytes_kept_for_server)
     else panic("the layers fit in memory")
   has_room = config.has_memory_for_growth(kept)
   save(state => {
