@@ -69,7 +69,7 @@ They end with the layer's cover as it now stands, as do the replies to `LOAD` an
 **Proved** of a layer's arithmetic:
 - Recoveries on a layer never exceed its limit times one plus its reinstatements.
 - The retained, paid and uncovered parts of a loss add up to the loss. The retention comes first,
-  and nothing is uncovered while the layer has capacity.
+  and nothing is uncovered until the layer has paid its limit and every reinstatement.
 - No premium is due until the original limit is used up. A loss's premium is within a cent of the
   rate times its reinstated part, and a layer's total is right to the nearest cent.
 
@@ -92,7 +92,7 @@ Those rules are also checked on every change, which isn't saved if it breaks one
 
 **Proved** of a connection:
 - A `LOAD` is only carried out once an underwriter's token has been accepted on it, and a `POST` or
-  a `REVERSE` once a handler's has. No other code calls the store's `change`.
+  a `REVERSE` once a handler's has. No other code calls the store's `change` or `write`.
 - A request is only carried out when its whole line has arrived, and with the arguments that were
   read from that line.
 

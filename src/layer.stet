@@ -87,6 +87,7 @@ pub fn Layer.pay(edit self, loss: Cents) -> Split {
 
   // Nothing is uncovered while the layer could still pay.
   claim if result.uncovered > 0 { @capacity() == 0 }
+  claim if result.uncovered > 0 { @recovered == @terms.limit * (1 + @terms.reinstatements) }
 
   // The limit in force is used first, and only a loss that runs past it costs a reinstatement.
   claim result.within_limit == min(result.paid, old @limit_left())

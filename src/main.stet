@@ -23,6 +23,7 @@ claim never uses owner.ask except [talk.respond]
 claim never uses mailbox.call except [owner.ask]
 claim never uses owner.carry_out except [owner.serve]
 claim never uses saved_state.Database.change except [owner.carry_out]
+claim never uses saved_state.Database.write  // This is how an HTTP route would change the desk.
 
 data Options is cli.Cli {
   listen: net.Address,  // where clients connect
