@@ -97,9 +97,11 @@ Those rules are also checked on every change, which isn't saved if it breaks one
   read from that line.
 
 **Where the proofs stop.** They take the library's store, mailbox, line reader and token check on
-trust. Those about reversals and the sum of the premiums hold for a desk that started empty and was
-only changed by this program, since data isn't audited as it's read at startup. They don't say that
-a change gets saved, and a full disk or memory can still refuse it.
+trust. Those about a connection follow a request into the mailbox, and from the owner to the desk,
+but the one line that joins the mailbox to the owner is only tested. Those about reversals and the
+sum of the premiums hold for a desk that started empty and was only changed by this program, since
+data isn't audited as it's read at startup. They don't say that a change gets saved, and a full disk
+or memory can still refuse it.
 
 **Only tested:**
 - Reading a line's words and numbers, and writing the replies. The tests compare replies with a

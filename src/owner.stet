@@ -33,8 +33,9 @@ type MemoryIsFull {}
 
 pub shared port Requests = mailbox.Mailbox<Request, Reply>
 
-// Runs the owner until its task is canceled.
-pub fn serve() { mailbox.serve(Requests, request => answer(request)) }
+// Runs the owner until its task is canceled. No claim can say which function the mailbox is given,
+// so do any other work on a request in `answer`, where the claims see it.
+pub fn serve() { mailbox.serve(Requests, answer) }
 
 // Waits in line for the owner's reply. A change is on disk by the time that it's `:done`.
 pub fn ask(request: Request) -> Reply {
