@@ -14,6 +14,11 @@ split, the reinstatement premium and the remaining capacity, in whole cents.
 Use 16 random bytes or more for a real token. Nothing is encrypted, so keep the desk on a private
 network or behind a tunnel. SIGTERM stops it, and the folder that `--data` names has all its state.
 
+After the first start, set `DATA_THERE=1`, and the desk won't start if its data is missing. Without
+that, a mistyped folder gives an empty desk, which would pay the same losses again. The desk makes
+no backups by itself (`stet doc BACKUPS`). Its memory limit is the machine's, or `STET_MEMORY` if
+that's set, as in `STET_MEMORY=2G`.
+
 In another bash shell, load a layer of $10 in excess of $1, with two reinstatements at 10%, and post
 two losses:
 
@@ -45,7 +50,7 @@ A reply begins with `OK`, `ALREADY` or `ERR`. `OK` means that the change is on d
 that the same request was carried out earlier, and nothing has changed this time. So after no reply,
 or `ERR outcome_unknown`, just send the request again. Any other `ERR` changes nothing.
 `ERR not_saved` means that the server can't take the request for now, as when its disk is full, and
-src/refusal.stet lists the reasons for refusing one.
+says nothing about an earlier try. src/refusal.stet lists the reasons for refusing a request.
 
 The replies to `POST` and `REVERSE` give that entry's split:
 

@@ -1,6 +1,6 @@
 #!/bin/bash
 # Runs the built server on real sockets: many handlers at once, the largest layer, a kill and a
-# clean stop.
+# clean stop. With DATA_THERE=1, it only starts if its data is there.
 source "$(dirname "$0")/helpers.bash"
 
 # Adds up the field $1 over the replies on standard input.
@@ -30,6 +30,7 @@ exhausted="OK limit_left=0 reinstatements_left=0 capacity=0 total_premium=$((100
 # It's all still there after a kill, and can be reversed.
 kill -9 "$server"
 wait "$server" 2> /dev/null || true
+export DATA_THERE=1
 start_server
 expect_equal "$(echo 'SHOW big' | session handler)" "$exhausted"
 seq -f 'REVERSE big loss-%g' 1001 -1 1 | session handler > /dev/null
@@ -38,3 +39,7 @@ expect_equal "$(echo 'SHOW big' | session handler)" \
 
 kill "$server"
 wait "$server" || fail "the server didn't stop cleanly"
+
+status=0
+timeout 30 "$PROGRAM" --listen "127.0.0.1:$PORT" --data mistyped > /dev/null 2>&1 || status=$?
+expect_equal "$status" 2
