@@ -15,6 +15,13 @@
    a claim that's posted in two instalments bears the retention twice.
 5. **Who may see and change which layers?** Each client signs in with a token for a role, and a role
    covers every layer. So any handler can reverse a colleague's entry, and a broker sees any layer.
+6. **Should a weak token stop the desk from starting?** Here one under 16 bytes only logs a warning,
+   and guesses from a private address are neither limited nor logged, so a four-digit token falls in
+   a second. A token that's listed for two roles signs in to both, with no warning.
+7. **Should the desk start if the end of its journal is damaged?** After a crash, the store can't
+   tell that from a write that was cut short. So it sets that part aside, logs it and starts, even
+   if the part held confirmed losses. Damage further back stops it. Only a second copy of the data
+   would keep rule 6 through that, or through a lost disk.
 
 ## Rules that must always hold
 1. Recoveries on a layer never exceed its limit times one plus its number of reinstatements.
@@ -38,7 +45,11 @@
 - Commands, names and references are case-sensitive.
 - The connection is closed after a failed sign-in, an unknown command, an empty line or a line of
   over 1,024 bytes. It's also closed after 30 seconds of silence before sign-in, or 30 minutes after.
-- A line that has no newline when its connection ends isn't carried out.
+- A line has 30 seconds to arrive once it has begun. One that has no newline when its connection
+  ends isn't carried out.
+- A client that reads none of its replies for a minute is disconnected, once they back up.
+- A token can't sign in if it has a space in it, or doesn't fit in a line.
+- A rate may have a sign or an exponent, so `+10%` and `1e1%` both mean `10%`.
 - After 30 wrong tokens, a public address gets `ERR too_many_tries`, with one more try every 2
   seconds. Private addresses aren't limited, and nor is a token of 16 bytes or more.
 - There's room for about 3 connections for each MB of the memory limit, if there are enough file
