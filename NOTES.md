@@ -1,40 +1,25 @@
 # Notes
 
-## Open questions
-1. **May one loss recover more than one limit?** Most treaties cap each loss at the limit. SPEC.md
-   only leaves a loss uncovered "when no reinstatements remain", so here one large loss can use up
-   several reinstatements.
-2. **What is the premium rate a rate of?** A layer is loaded with no base premium, so the rate is
-   taken as a percentage of the cover that's reinstated. A layer with a 10% rate on line that
-   reinstates at 50% of its premium is loaded with 5%. All its reinstatements have that one rate,
-   and there's no pro rata for time.
-3. **Is premium due on a later loss that falls wholly within a reinstated limit?** Here it is. The
-   "reinstated part" is taken to be whatever isn't paid from the original limit. Otherwise the
-   premium would depend on how a claim was cut into payments.
-4. **Is the retention taken from each loss?** Here it is, and each posting is a loss of its own. So
-   a claim that's posted in two instalments bears the retention twice.
-5. **Who may see and change which layers?** Each client signs in with a token for a role, and a role
-   covers every layer. So any handler can reverse a colleague's entry, and a broker sees any layer.
-6. **Should a weak token stop the desk from starting?** Here one under 16 bytes only logs a warning,
-   and guesses from a private address are neither limited nor logged, so a four-digit token falls in
-   a second. A token that's listed for two roles signs in to both, with no warning.
-7. **Should the desk start if the end of its journal is damaged?** After a crash, the store can't
-   tell that from a write that was cut short. So it sets that part aside, logs it and starts, even
-   if the part held confirmed losses. Damage further back stops it. Only a second copy of the data
-   would keep rule 6 through that, or through a lost disk.
-
 ## Rules that must always hold
 1. Recoveries on a layer never exceed its limit times one plus its number of reinstatements.
-2. The retained, paid and uncovered parts of a loss add up to the loss exactly, and nothing is
-   uncovered while the layer has capacity left.
-3. Premium is never charged on any part paid from the original limit. On the rest it's pro rata.
+2. The retained, paid and uncovered parts of a loss add up to the loss exactly. Each posting bears
+   the retention. Nothing is uncovered while the layer has capacity left, so one loss may use
+   several limits.
+3. Premium is never charged on any part paid from the original limit. It's due on all that's paid
+   beyond that limit, and the rate is a percentage of that reinstated cover.
 4. Reversing the latest entry restores capacity and premium to what they were before it.
 5. Handlers who post at the same time see results that fit one order of their requests.
-6. A loss that the desk has confirmed is never forgotten, and one that's sent again is never paid
-   twice.
+6. A loss that's sent again is never paid twice. One that the desk has confirmed is never forgotten,
+   unless the disk loses or damages it. If the end of the journal is damaged, the desk sets that
+   part aside, logs it and starts.
 7. Only an underwriter loads a layer, and only a claims handler posts or reverses a loss.
+8. A running desk has no token under 16 bytes, and no token that signs in to two roles. It exits
+   with 2 rather than start with one.
+9. A start that's refused for its tokens leaves the saved data just as it was, and shows no token.
 
 ## Other rules
+- A role covers every layer. So any handler can reverse a colleague's entry, and a broker sees any
+  layer.
 - A loss that exactly exhausts a limit leaves it at 0. The next loss that needs cover reinstates it.
 - A layer's total premium is rounded to the nearest cent, with halves up. A loss is charged the rise
   in that total, so equal losses can differ by a cent.
@@ -58,3 +43,5 @@
 - Entries are kept for good, and in memory. Once 70% of that is used, less 4 MB and a little that's
   kept for each layer's reversals, new layers and losses get `ERR not_saved`. `SHOW` and `REVERSE`
   still work, however many connect, and a repeated request still gets `ALREADY`.
+- The first request that's refused for lack of memory is logged at once, and then one a minute at
+  most, whoever sent them.
