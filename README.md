@@ -11,8 +11,12 @@ split, the reinstatement premium and the remaining capacity, in whole cents.
     tmp/main --listen 127.0.0.1:7000 --data data
 
 `UNDERWRITERS`, `HANDLERS` and the optional `BROKERS` each hold comma-separated `name:token` pairs.
-Use 16 random bytes or more for a real token. Nothing is encrypted, so keep the desk on a private
-network or behind a tunnel. SIGTERM stops it, and the folder that `--data` names has all its state.
+Each may instead be a JSON object, as in `{"token":"name"}`. Use 16 random bytes or more for a real
+token. If any token is under 16 bytes, the desk names the setting and exits with 2, before it listens
+or touches its data.
+
+Nothing is encrypted, so keep the desk on a private network or behind a tunnel. SIGTERM stops it,
+and the folder that `--data` names has all its state.
 
 After the first start, set `DATA_THERE=1`, and the desk won't start if its data is missing. Without
 that, a mistyped folder gives an empty desk, which would pay the same losses again. The desk makes

@@ -1,10 +1,13 @@
 // Who may sign in, and what each role may ask for.
+import json
 import net
 import settings
 import server/auth_throttle
 import server/config
 import ./owner { Request }
 import ./refusal { Refusal }
+
+const min_token_size = 16
 
 pub type Role = underwriter | handler | broker
 
@@ -17,16 +20,43 @@ pub table may_send(role: Role, request: Request) -> Bool {
 
 pub type Tokens { underwriters: config.Tokens, handlers: config.Tokens, brokers: config.Tokens }
 
+// Fails if a setting is malformed, or has a token that isn't safe to run with.
 pub fn read_tokens() -> Tokens {
   Tokens {
-    underwriters: config.tokens_from_env("UNDERWRITERS"),
-    handlers: config.tokens_from_env("HANDLERS"),
-    brokers: if settings.has("BROKERS") {
-      config.tokens_from_env("BROKERS")
-    } else {
-      config.empty_tokens()
-    },
+    underwriters: read_setting("UNDERWRITERS"),
+    handlers: read_setting("HANDLERS"),
+    brokers: if settings.has("BROKERS") { read_setting("BROKERS") } else { config.empty_tokens() },
   }
+}
+
+fn read_setting(name: Literal) -> config.Tokens {
+  tokens = config.tokens_from_env(name)
+
+  // The library only warns of a short token, and keeps just its hash, so this reads the text again.
+  setting = settings.secret(name) else panic("the library refuses a setting that's unset or empty")
+  sizes = token_sizes(setting.expose()) else fail config.invalid(name, "it's malformed")
+  if sizes.any(size => size < min_token_size) {
+    fail config.invalid(name, "it has a token under {min_token_size} bytes, which can be guessed")
+  }
+
+  tokens
+}
+
+// The size in bytes of each token in a setting, or none if it's malformed. It has the two forms of
+// `config.tokens_from_env`: a JSON object whose keys are the tokens, or `name:token` pairs.
+fn token_sizes(setting: Str) -> List<Size>? {
+  if setting.trim_start().starts_with("\{") {
+    object = json.parse(setting) catch _ { return none }  // Its error could quote a token.
+    return (try object.root().as_object()).map(member => member.name.size)
+  }
+
+  var sizes = List<Size>()
+  for pair in setting.split(',') {
+    (_, token) = pair.cut(':')
+    sizes.push((try token).size)
+  }
+
+  sizes
 }
 
 // Fails unless `token` is one of that role's.

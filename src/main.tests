@@ -4,8 +4,8 @@ import net
 import sim
 import tasks
 import server/scenarios {
-  checkpoint, close, count_writes_containing, power_loss, send_sigterm, set_disk_fault, start, wait,
-  write_bytes,
+  checkpoint, close, count_writes_containing, power_loss, run_command, send_sigterm, set_disk_fault,
+  start, wait, write_bytes,
 }
 import ./model { Model, Step }
 
@@ -372,6 +372,64 @@ test "brokers are optional, and without them nobody signs in as one" {
       expect refusal_of_login("LOGIN broker secret-of-the-handler") == "ERR bad_login\n"
     },
   )
+}
+
+// ## Unsafe tokens
+
+// Starts the desk with one setting changed, and expects it to exit with 2 before it listens. It has
+// to name just the settings in `at_fault`, and not show `token` or any other. Returns its last
+// words.
+fn refusal_to_start(setting: Str, at_fault: [Str], token: Str) -> Text {
+  ended = run_command("'{setting}' --listen 127.0.0.1:8090")
+  expect ended.exit_code == 2 and ended.stdout.is_empty()
+  expect not ended.stderr.contains(token) and not ended.stderr.contains("secret-of")
+
+  error_line = ended.stderr.lines().last() else ""
+  for name in token_settings { expect error_line.contains(name) == at_fault.has(name) }
+  error_line
+}
+
+const token_settings: [Str] = ["UNDERWRITERS", "HANDLERS", "BROKERS"]
+
+test "a token under 16 bytes stops the start, in any setting and in either form" {
+  with_server(() => {
+    send_sigterm()
+    name = each(token_settings)
+    (value, token) = each(
+      ("hal:4821", "4821"),
+      ("a-handler-with-a-long-name:4821", "4821"),
+      (`{"4821":"a-handler-with-a-long-name"}`, "4821"),
+      (`  { "4821" : "a:handler-with-a-long-name" }`, "4821"),
+      ("bea:example-broker-token,bob:0123456789abcde", "0123456789abcde"),
+      ("bob:0123456789abcde,bea:example-broker-token", "0123456789abcde"),
+      (`{"example-broker-token":"bea","0123456789abcde":"bob"}`, "0123456789abcde"),
+      (`{"\u0034\u0038\u0032\u0031":"hal"}`, "4821"),
+      ("hal:ééééééé1", "ééééééé1"),
+    )
+    expect refusal_to_start("{name}={value}", [name], token).contains("under 16 bytes")
+  })
+}
+
+test "a token of exactly 16 bytes signs in, whatever its owner's name" {
+  with_server(() => {
+    (value, token) = each(
+      ("bea:example-broker-token,bob:0123456789abcdef", "0123456789abcdef"),
+      (`{"0123456789abcdef":"b"}`, "0123456789abcdef"),
+      ("b:01234567:9abcde:", "01234567:9abcde:"),
+      (`{"0,2:4\"6789abcde\u007d":"b,c:d"}`, `0,2:4"6789abcde}`),
+      (`{"0123456789abcdef":"half-a-pair-\ud800"}`, "0123456789abcdef"),
+      ("b:éééééééé", "éééééééé"),
+    )
+    start(["BROKERS={value}"])
+    expect send("broker", "LOGIN broker {token}") == "OK"
+  })
+}
+
+test "a setting may still list no tokens" {
+  with_server(() => {
+    start(["BROKERS=\{}"])
+    expect refusal_of_login("LOGIN broker secret-of-the-broker") == "ERR bad_login\n"
+  })
 }
 
 // ## Several handlers at once
