@@ -12,8 +12,8 @@ split, the reinstatement premium and the remaining capacity, in whole cents.
 
 `UNDERWRITERS`, `HANDLERS` and the optional `BROKERS` each hold comma-separated `name:token` pairs.
 Each may instead be a JSON object, as in `{"token":"name"}`. Use 16 random bytes or more for a real
-token. If any token is under 16 bytes, the desk names the setting and exits with 2, before it listens
-or touches its data.
+token. If a token is under 16 bytes, or is in two of the settings, the desk says where and exits with
+2, before it listens or touches its data. Someone who holds two roles needs a token for each.
 
 Nothing is encrypted, so keep the desk on a private network or behind a tunnel. SIGTERM stops it,
 and the folder that `--data` names has all its state.

@@ -1,4 +1,5 @@
 // Who may sign in, and what each role may ask for.
+import error
 import json
 import net
 import settings
@@ -19,14 +20,25 @@ pub table may_send(role: Role, request: Request) -> Bool {
 }
 
 pub type Tokens { underwriters: config.Tokens, handlers: config.Tokens, brokers: config.Tokens }
+  // No token signs in to two roles.
+  claim not @underwriters.overlaps(@handlers)
+  claim not @underwriters.overlaps(@brokers)
+  claim not @handlers.overlaps(@brokers)
 
 // Fails if a setting is malformed, or has a token that isn't safe to run with.
 pub fn read_tokens() -> Tokens {
-  Tokens {
-    underwriters: read_setting("UNDERWRITERS"),
-    handlers: read_setting("HANDLERS"),
-    brokers: if settings.has("BROKERS") { read_setting("BROKERS") } else { config.empty_tokens() },
-  }
+  underwriters = read_setting("UNDERWRITERS")
+  handlers = read_setting("HANDLERS")
+  brokers = if settings.has("BROKERS") { read_setting("BROKERS") } else { config.empty_tokens() }
+
+  if underwriters.overlaps(handlers) { fail shared_token("UNDERWRITERS", "HANDLERS") }
+  if underwriters.overlaps(brokers) { fail shared_token("UNDERWRITERS", "BROKERS") }
+  if handlers.overlaps(brokers) { fail shared_token("HANDLERS", "BROKERS") }
+  Tokens { underwriters, handlers, brokers }
+}
+
+fn shared_token(name: Literal, other: Literal) -> error.Error {
+  config.invalid(name, "it shares a token with {other}, and each role needs its own")
 }
 
 fn read_setting(name: Literal) -> config.Tokens {

@@ -432,6 +432,35 @@ test "a setting may still list no tokens" {
   })
 }
 
+test "a token that's in two settings stops the start, whatever its names and forms" {
+  with_server(() => {
+    send_sigterm()
+    name = each(token_settings)
+    (other, owner, token) = each(
+      ("UNDERWRITERS", "uma", "secret-of-the-underwriter"),
+      ("HANDLERS", "hal", "secret-of-the-handler"),
+      ("BROKERS", "bea", "secret-of-the-broker"),
+    )
+    if name == other { return }
+
+    value = each(
+      "{owner}:{token}",
+      "ann:a-token-of-her-own,bob:{token}",
+      "\{\"{token.replace("-", `\u002d`)}\":\"bob\"}",
+    )
+    expect refusal_to_start("{name}={value}", [name, other], token).contains("shares a token")
+  })
+}
+
+test "one person may hold two roles, with a token for each" {
+  with_server(() => {
+    start(["HANDLERS=uma:secret-of-the-handler"])
+    sign_in("posting", "handler")
+    sign_in("loading", "underwriter")
+    expect refusal_of_login("LOGIN handler secret-of-the-underwriter") == "ERR bad_login\n"
+  })
+}
+
 // ## Several handlers at once
 
 test "handlers who post at once can't recover more than the layer has" {

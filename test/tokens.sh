@@ -20,6 +20,7 @@ expect_refusals() {
   expect_refusal HANDLERS=a-handler-with-a-long-name:4821 4821 HANDLERS
   expect_refusal 'HANDLERS={"4821":"a-handler-with-a-long-name"}' 4821 HANDLERS
   expect_refusal BROKERS=bea:example-broker-token,bob:0123456789abcde 0123456789abcde BROKERS
+  expect_refusal BROKERS=bea:secret-of-the-handler secret-of-the-handler HANDLERS BROKERS
 }
 
 describe_data() { ls -ld --full-time data data/*; cksum data/*; }
