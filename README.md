@@ -21,7 +21,8 @@ and the folder that `--data` names has all its state.
 After the first start, set `DATA_THERE=1`, and the desk won't start if its data is missing. Without
 that, a mistyped folder gives an empty desk, which would pay the same losses again. The desk makes
 no backups by itself (`stet doc BACKUPS`). Its memory limit is the machine's, or `STET_MEMORY` if
-that's set, as in `STET_MEMORY=2G`.
+that's set, as in `STET_MEMORY=2G`. The first request that's refused for lack of memory is logged at
+once, and then one a minute at most.
 
 In another bash shell, load a layer of $10 in excess of $1, with two reinstatements at 10%, and post
 two losses:

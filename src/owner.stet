@@ -31,6 +31,26 @@ const bytes_kept_for_server = 4 << 20
 
 type MemoryIsFull {}
 
+// A refusal for lack of memory takes no time, so a client that keeps retrying could fill the disk
+// with lines about it.
+const memory_log_interval = 1m
+
+type LogPace { last_line_at: MonotonicTime? = none }
+
+// Whether a line may be logged now. If so, the next one has to wait.
+fn LogPace.take_turn(edit self, now: MonotonicTime) -> Bool {
+  // The first line is logged at once, and so is any that's a minute after the last one logged.
+  claim result == if old @last_line_at is some(last) { now - last >= 60s } else { true }
+  claim @last_line_at == if result { some(now) } else { old @last_line_at }
+
+  if @last_line_at is some(last) and now - last < memory_log_interval { return false }
+  @last_line_at = now
+  true
+}
+
+shared port MemoryLog = LogPace { take_turn }
+default MemoryLog = LogPace {}
+
 pub shared port Requests = mailbox.Mailbox<Request, Reply>
 
 // Runs the owner until its task is canceled. No claim can say which function the mailbox is given,
@@ -51,7 +71,7 @@ fn answer(request: Request) -> Reply {
     return match e {
       Refusal(reason) => :refused(reason)
       MemoryIsFull(_) => {
-        Log.line("can't carry out a request: memory is nearly full")
+        log_lack_of_memory("can't carry out a request: memory is nearly full")
         :not_saved
       }
       error.Error(failure) => reply_to_failure(failure)
@@ -101,6 +121,12 @@ fn save(
 }
 
 fn reply_to_failure(failure: error.Error) -> Reply {
-  Log.line("can't carry out a request: {failure}")
+  // The store has a memory limit of its own, which a desk can meet if it's restarted with less.
+  line: LogLine = "can't carry out a request: {failure}"
+  if failure.cause is :no_memory { log_lack_of_memory(line) } else { Log.line(line) }
   if failure.had_no_effect() { :not_saved } else { :outcome_unknown }
+}
+
+fn log_lack_of_memory(line: LogLine) {
+  if MemoryLog.take_turn(Clock.monotonic()) { Log.line(line) }
 }

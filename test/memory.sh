@@ -1,6 +1,6 @@
 #!/bin/bash
 # Fills the built server's memory. New layers and losses are then refused, but SHOW, REVERSE and a
-# repeated POST still work.
+# repeated POST still work. The refusals don't flood the log.
 source "$(dirname "$0")/helpers.bash"
 
 export STET_MEMORY=16M
@@ -31,6 +31,11 @@ done
 expect_equal "$(sort -u replies.txt)" "ERR not_saved"
 expect_equal "$(echo 'LOAD new 0 1 0 0%' | session underwriter)" "ERR not_saved"
 expect_equal "$(echo 'POST cat-2 y 1' | session handler)" "ERR not_saved"
+
+# That's over 1,000 refusals. Only a slow machine has had time to log a second one.
+logged=$(count "^can't carry out a request: memory" < server.log)
+[ "$logged" -ge 1 ] && [ "$logged" -le $((1 + SECONDS / 60)) ] || fail "$logged refusals were logged"
+
 expect_equal "$(echo 'POST cat-2 x 7' | session handler | count '^ALREADY .* capacity=988 ')" 1
 
 sed '1d; s/.*/REVERSE & x/' layers.txt | pipeline handler > replies.txt
