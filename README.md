@@ -12,8 +12,8 @@ split, the reinstatement premium and the remaining capacity, in whole cents.
 
 `UNDERWRITERS`, `HANDLERS` and the optional `BROKERS` each hold comma-separated `name:token` pairs.
 Each may instead be a JSON object, as in `{"token":"name"}`. Use 16 random bytes or more for a real
-token. If a token is under 16 bytes, or is in two of the settings, the desk says where and exits with
-2, before it listens or touches its data. Someone who holds two roles needs a token for each.
+token. If a token is under 16 bytes, or is in two of the settings, the desk says where and exits
+with 2, before it listens or touches its data. Someone who holds two roles needs a token for each.
 
 Nothing is encrypted, so keep the desk on a private network or behind a tunnel. SIGTERM stops it,
 and the folder that `--data` names has all its state.
@@ -21,8 +21,7 @@ and the folder that `--data` names has all its state.
 After the first start, set `DATA_THERE=1`, and the desk won't start if its data is missing. Without
 that, a mistyped folder gives an empty desk, which would pay the same losses again. The desk makes
 no backups by itself (`stet doc BACKUPS`). Its memory limit is the machine's, or `STET_MEMORY` if
-that's set, as in `STET_MEMORY=2G`. The first request that's refused for lack of memory is logged at
-once, and then one a minute at most.
+that's set, as in `STET_MEMORY=2G`.
 
 In another bash shell, load a layer of $10 in excess of $1, with two reinstatements at 10%, and post
 two losses:
@@ -34,6 +33,20 @@ two losses:
 The second loss straddles the limit, so the last reply is:
 
     OK retained=100 paid=500 uncovered=0 within_limit=300 past_limit=200 reinstated=200 premium=20 limit_left=800 reinstatements_left=1 capacity=1800 total_premium=20 latest=flood
+
+## What an underwriter should know
+These four rules decide the money, and a treaty's wording may differ. The examples are in cents, on
+a layer of 1,000 in excess of 100, with two reinstatements at 10%.
+
+- **One loss may use several limits.** Most treaties cap each loss at the limit, but here a
+  loss of 5,000 recovers 3,000, which is the limit and both reinstatements.
+- **The rate is a percentage of the cover that's reinstated,** and not of the layer's premium. So
+  reinstating 200 costs 20. Load a layer that has a 10% rate on line, and reinstates at 50% of its
+  premium, with `5%`. All its reinstatements have that one rate, and there's no pro rata for time.
+- **Premium is due on all that's paid beyond the original limit,** even for a later loss that falls
+  wholly within a reinstated limit. After a loss of 1,300, one of 600 is paid 500 and charged 50.
+- **Each posting bears the retention.** A claim of 800 recovers 700 if it's posted whole, but 600 if
+  it's posted as two instalments of 400.
 
 ## The protocol
 A request is one line of words, and gets one line in reply.
@@ -51,9 +64,10 @@ A request is one line of words, and gets one line in reply.
 - A layer's name or a reference is 1 to 64 ASCII letters, digits or `-_./`, and begins with a letter
   or a digit.
 
-A reply begins with `OK`, `ALREADY` or `ERR`. `OK` means that the change is on disk. `ALREADY` means
-that the same request was carried out earlier, and nothing has changed this time. So after no reply,
-or `ERR outcome_unknown`, just send the request again. Any other `ERR` changes nothing.
+A reply begins with `OK`, `ALREADY` or `ERR`. `OK` means that the change is on disk, though it can
+still be lost [if the journal is damaged](#if-the-journal-is-damaged). `ALREADY` means that the same
+request was carried out earlier, and nothing has changed this time. So after no reply, or
+`ERR outcome_unknown`, just send the request again. Any other `ERR` changes nothing.
 `ERR not_saved` means that the server can't take the request for now, as when its disk is full, and
 says nothing about an earlier try. src/refusal.stet lists the reasons for refusing a request.
 
@@ -74,6 +88,26 @@ They end with the layer's cover as it now stands, as do the replies to `LOAD` an
 | `capacity` | All that the layer can still pay |
 | `total_premium` | The premium on all of its entries that haven't been reversed |
 | `latest` | The entry that can be reversed, if there is one |
+
+## If the journal is damaged
+The desk keeps one copy of each change, in a journal in its data folder. After a crash, damage
+at the journal's end looks like a write that was cut short. So the desk sets that part aside and
+starts without it, **even if it held requests that got `OK`.** The log then has a line like this:
+
+    journal: state has 1888 valid bytes. The 146 bytes after them weren't complete lines, so they're being removed. They were saved in state.torn
+
+That file is in the data folder. If whole records have vanished from the end and left nothing to set
+aside, there's no such line, so after trouble with the disk, compare `SHOW` with the last replies.
+
+To recover, send the recently confirmed requests again, in their first order, and include each
+`LOAD` and `REVERSE`. Do that before anyone posts a new loss, since the order decides the splits. A
+request that was lost is carried out again. One that was kept changes nothing, and gets `ALREADY`,
+or `ERR reversed` for a loss that has since been reversed.
+
+Where the desk can tell that a damaged record was once whole, it doesn't start. That's so after a
+clean stop, or if anything that was saved later is intact, such as the mark that the store usually
+puts after its last record. It logs `the journal is damaged` and exits with 4, and then it needs a
+backup.
 
 ## How far it's checked
 **Proved** of a layer's arithmetic:
@@ -106,6 +140,9 @@ Those rules are also checked on every change, which isn't saved if it breaks one
 - A request is only carried out when its whole line has arrived, and with the arguments that were
   read from that line.
 
+**Proved** of the settings: the desk never runs with a token that's listed for two roles. That takes
+the library's comparison of two lists of tokens on trust.
+
 **Where the proofs stop.** They take the library's store, mailbox, line reader and token check on
 trust. Those about a connection follow a request into the mailbox, and from the owner to the desk,
 but the one line that joins the mailbox to the owner is only tested. Those about reversals and the
@@ -117,9 +154,14 @@ or memory can still refuse it.
 - Reading a line's words and numbers, and writing the replies. The tests compare replies with a
   plain model that pays a cent at a time.
 - That concurrent requests fit one order.
-- That a confirmed `LOAD`, `POST` or `REVERSE` survives a crash, a power loss or a disk fault, and
-  that `ERR not_saved` changes nothing.
+- That a confirmed `LOAD`, `POST` or `REVERSE` survives a crash, a power loss, a full disk or a
+  failed sync, and that `ERR not_saved` changes nothing.
+- What happens when the journal is damaged, and that sending requests again restores a lost end.
 - That each setting's tokens sign in to its role, that no token is logged or saved, and the limits
   on wrong tokens, connections and silence.
+- That a token under 16 bytes stops the start, and that a start that's refused for its tokens exits
+  with 2, shows none of them and leaves the data alone.
+- That refusals for lack of memory are logged once a minute at most. slow/retries.sh waits out a
+  real minute, and is run by hand.
 - That `SHOW`, `REVERSE` and a repeated `POST` still work when memory is nearly full, even with
   as many connections as the server admits.

@@ -4,8 +4,8 @@ import net
 import sim
 import tasks
 import server/scenarios {
-  checkpoint, close, count_writes_containing, power_loss, run_command, send_sigterm, set_disk_fault,
-  start, wait, write_bytes,
+  checkpoint, close, count_writes_containing, kill, power_loss, read_file_bytes, run_command,
+  send_sigterm, set_disk_fault, start, wait, write_bytes, write_file,
 }
 import ./model { Model, Step }
 
@@ -84,6 +84,22 @@ test "each reply lists the split, the premium and what's left" {
       == "OK retained=100 paid=1800 uncovered=600"
         + " within_limit=800 past_limit=1000 reinstated=1800 premium=180"
         + " limit_left=0 reinstatements_left=0 capacity=0 total_premium=200 latest=quake"
+  })
+}
+
+test "the examples that README.md gives an underwriter are right" {
+  with_server(() => {
+    for name in ["large", "later", "parts"] { _ = ask("LOAD {name} 100 1000 2 10%") }
+
+    expect ask("POST large quake 5000").starts_with("OK retained=100 paid=3000 uncovered=1900 ")
+
+    expect ask("POST later storm 1300").contains(" reinstated=200 premium=20 ")
+    expect ask("POST later flood 600")
+      .contains(" paid=500 uncovered=0 within_limit=500 past_limit=0 reinstated=500 premium=50 ")
+
+    for part in ["first", "second"] {
+      expect ask("POST parts {part} 400").starts_with("OK retained=100 paid=300 ")
+    }
   })
 }
 
@@ -569,6 +585,81 @@ test "a change whose sync fails isn't confirmed or shown, and a retry makes it l
     power_loss()
     start([])
     expect ask(look) == after
+  })
+}
+
+type Damage = one_byte | to_the_end
+
+// Kills the desk, and overwrites its journal, starting in the first record of `reference`.
+fn damage_journal(reference: Str, damage: Damage) {
+  kill()
+  for path in ["data/state.0", "data/state.1"] {
+    var journal = read_file_bytes(path) else panic("the journal has two files")
+    at = journal.find_bytes(reference) else continue
+    end = match damage {
+      :one_byte => at + 1
+      :to_the_end => journal.trim_chars("\u{0}").size
+    }
+
+    for i in at..end { journal[i] = '#' }
+    return write_file(path, journal)
+  }
+
+  panic("the loss wasn't in the journal")
+}
+
+// One byte is enough here only because this record ends too near a block's end to be given a mark.
+test "a damaged end of the journal is set aside and logged, and requests sent again restore it" {
+  with_server(() => {
+    load_cat()
+    _ = ask("POST cat storm 800")
+    _ = ask("POST cat flood 600")
+    damage_journal("flood", each(Damage.all))
+
+    since = checkpoint()
+    start([])
+    expect since.was_logged("weren't complete lines, so they're being removed")
+    expect since.was_logged("They were saved in state.torn")
+    expect (read_file_bytes("data/state.torn") else []).contains("#")
+    expect ask("SHOW cat")
+      == "OK limit_left=300 reinstatements_left=2 capacity=2300 total_premium=0 latest=storm"
+
+    expect ask("LOAD cat 100 1000 2 10%").starts_with("ALREADY ")
+    expect ask("POST cat storm 800").starts_with("ALREADY ")
+    expect ask("POST cat flood 600")
+      == "OK retained=100 paid=500 uncovered=0"
+        + " within_limit=300 past_limit=200 reinstated=200 premium=20"
+        + " limit_left=800 reinstatements_left=1 capacity=1800 total_premium=20 latest=flood"
+  })
+}
+
+test "a loss that was reversed stays reversed when the requests are sent again after damage" {
+  with_server(() => {
+    load_cat()
+    _ = ask("POST cat storm 800")
+    _ = ask("REVERSE cat storm")
+    confirmed = ask("POST cat flood 600")
+    damage_journal("flood", :to_the_end)
+
+    start([])
+    expect ask("POST cat storm 800") == "ERR reversed"
+    expect ask("REVERSE cat storm").starts_with("ALREADY ")
+    expect ask("POST cat flood 600") == confirmed
+  })
+}
+
+// After a pause, the store follows a synced record with a mark, so that record isn't the end
+// either.
+test "damage before a later record or mark stops the start" {
+  with_server(() => {
+    load_cat()
+    _ = ask("POST cat storm 800")
+    _ = ask("POST cat flood 600")
+    _ = ask("POST cat quake 200")
+    damage_journal(each("storm", "flood", "quake"), :one_byte)
+
+    ended = run_command("--listen 127.0.0.1:8090")
+    expect ended.exit_code == 4 and ended.stderr.contains("the journal is damaged")
   })
 }
 
