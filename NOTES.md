@@ -1,13 +1,19 @@
 # Notes
 
+## Open questions
+- Should `can_pay` allow for the limit of 10^15 on an event's total loss? It does, since a payment
+  past that is refused, so the layer couldn't pay on it. That only shows where the layer's capacity,
+  and its cap if it has one, are more than the event has room for.
+
 ## Rules that must always hold
 1. Recoveries on a layer never exceed its limit times one plus its number of reinstatements.
-2. The retained, paid and uncovered parts of a loss add up to the loss exactly. Each posting bears
-   the retention. Nothing is uncovered while the layer has capacity left, so one loss may use
-   several limits.
+2. The retained, paid and uncovered parts of a loss add up to the loss exactly. An event's payments
+   bear the retention between them, earliest first, and a posting that names no event is an event by
+   itself. While the layer has capacity left, nothing is uncovered but what takes an event's total
+   loss beyond the retention plus the cap. So without a cap, one event may use several limits.
 3. Premium is never charged on any part paid from the original limit. It's due on all that's paid
    beyond that limit, and the rate is a percentage of that reinstated cover.
-4. Reversing the latest entry restores capacity and premium to what they were before it.
+4. Reversing the latest entry restores capacity, premium and its event to what they were before it.
 5. Handlers who post at the same time see results that fit one order of their requests.
 6. A loss that's sent again is never paid twice. One that the desk has confirmed is never forgotten,
    unless the disk loses or damages it. If the end of the journal is damaged, the desk sets that
@@ -16,6 +22,9 @@
 8. A running desk has no token under 16 bytes, and no token that signs in to two roles. It exits
    with 2 rather than start with one.
 9. A start that's refused for its tokens leaves the saved data just as it was, and shows no token.
+10. An event bears the retention once at most, and never recovers more than the cap.
+11. With no other entry between them, an event's payments come to the same retained, paid, uncovered
+    and premium as one payment of their sum.
 
 ## Other rules
 - A role covers every layer. So any handler can reverse a colleague's entry, and a broker sees any
@@ -25,9 +34,13 @@
   in that total, so equal losses can differ by a cent.
 - A loss that's wholly retained or uncovered is still an entry, and becomes the latest.
 - After a reversal, the entry before it is the latest, and can be reversed too.
-- A reversed reference can't be used again on that layer, so a correction needs a new one.
+- A reversed reference can't be used again on that layer, so a correction needs a new one. A
+  `POST` under it gets `ERR reversed`, whatever its amount or event.
+- Once all of an event's payments are reversed, its name can be used again, and it starts afresh.
+- A `POST` under a reference that's in use never gets `ERR event_too_large`, since it isn't new.
+- A line with a word too many gets `ERR wrong_arguments`, whatever else is wrong with its arguments.
 - A layer can't be amended or removed. One that was loaded wrongly has to be loaded under a new name.
-- Commands, names and references are case-sensitive.
+- Commands, names, references and events are case-sensitive.
 - The connection is closed after a failed sign-in, an unknown command, an empty line or a line of
   over 1,024 bytes. It's also closed after 30 seconds of silence before sign-in, or 30 minutes after.
 - A line has 30 seconds to arrive once it has begun. One that has no newline when its connection
@@ -41,7 +54,7 @@
   descriptors. After that, a new one takes the place of one that hasn't sent its first line, or gets
   `ERR too_many_connections`.
 - Entries are kept for good, and in memory. Once 70% of that is used, less 4 MB and a little that's
-  kept for each layer's reversals, new layers and losses get `ERR not_saved`. `SHOW` and `REVERSE`
-  still work, however many connect, and a repeated request still gets `ALREADY`.
+  kept for each layer's reversals, new layers and losses get `ERR not_saved`. `SHOW`, `EVENTS`
+  and `REVERSE` still work, however many connect, and a repeated request still gets `ALREADY`.
 - The first request that's refused for lack of memory is logged at once, and then one a minute at
   most, whoever sent them.
