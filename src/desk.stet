@@ -167,12 +167,12 @@ pub fn Desk.post(edit self, name: LayerName, reference: Reference, loss: Positiv
         == Entry { layer: name, loss, split: was.layer.split_of(loss), previous: was.latest }
   }
 
-  // So the insurer bears just the retention, goes uncovered only once the layer is used up, and
-  // isn't charged for what the original limit pays.
+  // So the insurer bears just the retention, goes uncovered below the cap only once the layer is
+  // used up, and isn't charged for what the original limit pays.
   claim if succeeds and is_new and result.split is some(split) {
     spec layer = result.account.layer
     split.retained == min(loss, layer.terms.retention)
-      and (split.uncovered == 0 or layer.capacity() == 0)
+      and (split.uncovered == split.over_cap or layer.capacity() == 0)
       and split.premium <= split.reinstated
       and split.reinstated == min(split.paid, max(layer.recovered - layer.terms.limit, 0))
   }

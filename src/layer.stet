@@ -14,6 +14,13 @@ pub data Terms {
   limit: PositiveCents,
   reinstatements: Reinstatements,
   rate: Rate,  // The premium, as a percentage of what's paid from reinstated limits.
+  cap: PositiveCents? = none,  // The most that the layer pays for one loss.
+}
+
+// The part of a loss that lies beyond the retention plus the cap.
+fn Terms.over_cap(self, loss: Cents) -> Cents {
+  cap = @cap else return 0
+  max(loss - @retention - cap, 0)
 }
 
 // What became of one loss.
@@ -24,6 +31,7 @@ pub data Split {
   within_limit: Cents,  // The part of `paid` that fitted in the limit that was in force.
   reinstated: Cents,    // The part of `paid` that didn't come from the original limit.
   premium: Cents,
+  over_cap: Cents = 0,  // The part of `uncovered` that lies beyond the retention plus the cap.
 }
 
 // The rest of `paid`, for which the limit had to be reinstated.
@@ -85,9 +93,16 @@ pub fn Layer.pay(edit self, loss: Cents) -> Split {
   claim result.retained == min(loss, @terms.retention)
   claim @terms == old @terms and @recovered == old @recovered + result.paid
 
-  // Nothing is uncovered while the layer could still pay.
-  claim if result.uncovered > 0 { @capacity() == 0 }
-  claim if result.uncovered > 0 { @recovered == @terms.limit * (1 + @terms.reinstatements) }
+  // What lies beyond the retention plus the cap is uncovered, whatever capacity is left.
+  claim result.over_cap
+    == if @terms.cap is some(cap) { max(loss - (@terms.retention + cap), 0) } else { 0 }
+  claim result.over_cap <= result.uncovered
+
+  // Nothing else is uncovered while the layer could still pay.
+  claim if result.uncovered > result.over_cap { @capacity() == 0 }
+  claim if result.uncovered > result.over_cap {
+    @recovered == @terms.limit * (1 + @terms.reinstatements)
+  }
 
   // The limit in force is used first, and only a loss that runs past it costs a reinstatement.
   claim result.within_limit == min(result.paid, old @limit_left())
@@ -108,7 +123,8 @@ pub fn Layer.pay(edit self, loss: Cents) -> Split {
 
   before = self
   retained = min(loss, @terms.retention)
-  paid = min(loss - retained, @capacity())
+  over_cap = @terms.over_cap(loss)
+  paid = min(loss - retained - over_cap, @capacity())
   @recovered += paid
   Split {
     retained,
@@ -117,6 +133,7 @@ pub fn Layer.pay(edit self, loss: Cents) -> Split {
     within_limit: min(paid, before.limit_left()),
     reinstated: @reinstated() - before.reinstated(),
     premium: @premium() - before.premium(),
+    over_cap,
   }
 }
 

@@ -68,3 +68,24 @@ test "the largest layer is paid out exactly" {
   expect layer.pay(limit).uncovered == limit
   expect layer.premium() == 999_999_000_000_000_000
 }
+
+fn layer_capped_at(cap: PositiveCents) -> Layer { Layer(Terms { ..layer_with(2).terms, cap }) }
+
+test "what's beyond the cap uses no capacity and costs no premium" {
+  var layer = layer_capped_at(1200)
+  split = layer.pay(5000)
+  expect split.parts() == [100, 1000, 200, 3700] and split.over_cap == 3700
+  expect split.charge() == [200, 20] and layer.cover() == [800, 1, 1800]
+}
+
+test "a loss that just reaches the cap is paid in full" {
+  var layer = layer_capped_at(300)
+  expect layer.pay(400).parts() == [100, 300, 0, 0]
+  expect layer.pay(401).parts() == [100, 300, 0, 1]
+}
+
+test "what's beyond the cap is counted the same when capacity runs out below it" {
+  var layer = layer_capped_at(4000)
+  split = layer.pay(5000)
+  expect split.paid == 3000 and split.uncovered == 1900 and split.over_cap == 900
+}

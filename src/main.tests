@@ -258,6 +258,26 @@ test "a run of losses can be reversed to the start" (terms: model.Terms, losses:
   expect_model_replies(steps)
 }
 
+// ## Events and the cap
+
+test "a cap is one of a layer's terms, and a LOAD is only a repeat if it matches" {
+  with_server(() => {
+    load_cat()
+    expect ask("LOAD wind 100 1000 2 10% cap=1000") == "OK {untouched} cap=1000"
+
+    power_loss()
+    start([])
+    expect ask("LOAD wind 100 1000 2 10% cap=1000") == "ALREADY {untouched} cap=1000"
+    expect ask("LOAD wind 100 1000 2 10% cap=999") == "ERR layer_exists"
+    expect ask("LOAD wind 100 1000 2 10%") == "ERR layer_exists"
+    expect ask("LOAD cat 100 1000 2 10% cap=1000") == "ERR layer_exists"
+    expect ask("POST wind quake 4000")
+      == "OK retained=100 paid=1000 uncovered=2900"
+        + " within_limit=1000 past_limit=0 reinstated=0 premium=0 over_cap=2900"
+        + " limit_left=0 reinstatements_left=2 capacity=2000 total_premium=0 cap=1000 latest=quake"
+  })
+}
+
 // ## Signing in
 
 test "nothing runs without a token for the role that's named" {
@@ -588,7 +608,10 @@ test "a change whose sync fails isn't confirmed or shown, and a retry makes it l
   })
 }
 
-type Damage = one_byte | to_the_end
+type Damage =
+  | one_byte
+  | one_byte_with_no_mark  // Nothing follows the record, as if the kill came before its mark.
+  | to_the_end
 
 // Kills the desk, and overwrites its journal, starting in the first record of `reference`.
 fn damage_journal(reference: Str, damage: Damage) {
@@ -597,24 +620,28 @@ fn damage_journal(reference: Str, damage: Damage) {
     var journal = read_file_bytes(path) else panic("the journal has two files")
     at = journal.find_bytes(reference) else continue
     end = match damage {
-      :one_byte => at + 1
+      :one_byte | :one_byte_with_no_mark => at + 1
       :to_the_end => journal.trim_chars("\u{0}").size
     }
 
     for i in at..end { journal[i] = '#' }
+    if damage is :one_byte_with_no_mark {
+      record_end = at + journal[at..].find_or_end('\n') + 1
+      for i in record_end..journal.size { journal[i] = 0 }
+    }
+
     return write_file(path, journal)
   }
 
   panic("the loss wasn't in the journal")
 }
 
-// One byte is enough here only because this record ends too near a block's end to be given a mark.
 test "a damaged end of the journal is set aside and logged, and requests sent again restore it" {
   with_server(() => {
     load_cat()
     _ = ask("POST cat storm 800")
     _ = ask("POST cat flood 600")
-    damage_journal("flood", each(Damage.all))
+    damage_journal("flood", each(Damage.one_byte_with_no_mark, Damage.to_the_end))
 
     since = checkpoint()
     start([])

@@ -5,8 +5,9 @@
 pub type Name = cat | marine
 pub type Claim = storm | flood | quake | fire | hail
 pub type Loss = Int where 1 <= it <= 20
+pub type Cap = Int where 1 <= it <= 15
 
-pub data Terms { retention: Int, limit: Int, reinstatements: Int, percent: Int }
+pub data Terms { retention: Int, limit: Int, reinstatements: Int, percent: Int, cap: Cap? = none }
   where 0 <= retention <= 3 and 1 <= limit <= 9 and 0 <= reinstatements <= 3 and 0 <= percent <= 100
 
 pub type Step = load(Name, Terms) | show(Name) | post(Name, Claim, Loss) | undo(Name, Claim)
@@ -15,10 +16,15 @@ pub fn Step.line(self) -> Text {
   match self {
     :load(name, terms) =>
       "LOAD {name} {terms.retention} {terms.limit} {terms.reinstatements} {terms.percent}%"
+        + field("cap", terms.cap)
     :show(name) => "SHOW {name}"
     :post(name, reference, loss) => "POST {name} {reference} {loss}"
     :undo(name, reference) => "REVERSE {name} {reference}"
   }
+}
+
+fn field<T: Shown>(label: Str, value: T?) -> Text {
+  if value is some(given) { " {label}={given}" } else { "" }
 }
 
 data Cover {
@@ -70,10 +76,13 @@ fn Layer.post(edit self, reference: Claim, loss: Int) -> Text {
   }
 
   cover_before = @cover
-  var retained = 0, within = 0, past = 0, reinstated = 0, uncovered = 0
-  for _ in 0..loss {
+  var retained = 0, within = 0, past = 0, reinstated = 0, uncovered = 0, over_cap = 0
+  for cent in 1..=loss {
     if retained < @terms.retention {
       retained += 1
+    } else if @terms.cap is some(cap) and cent > @terms.retention + cap {
+      uncovered += 1
+      over_cap += 1
     } else if @cover.limit_left == 0 and @cover.reinstatements_left == 0 {
       uncovered += 1
     } else {
@@ -94,6 +103,7 @@ fn Layer.post(edit self, reference: Claim, loss: Int) -> Text {
   split = "retained={retained} paid={within + past} uncovered={uncovered}"
     + " within_limit={within} past_limit={past}"
     + " reinstated={reinstated} premium={@cover.premium() - cover_before.premium()}"
+    + field("over_cap", @terms.cap.map(_ => over_cap))
   @postings[reference] = Posting { loss, split, cover_before }
   "OK {split} {@describe()}"
 }
@@ -110,7 +120,8 @@ fn Layer.undo(edit self, reference: Claim) -> Text {
 
 fn Layer.describe(self) -> Text {
   capacity = @cover.limit_left + @cover.reinstatements_left * @terms.limit
-  latest: Text = if @cover.latest is some(reference) { " latest={reference}" } else { "" }
   "limit_left={@cover.limit_left} reinstatements_left={@cover.reinstatements_left}"
-    + " capacity={capacity} total_premium={@cover.premium()}{latest}"
+    + " capacity={capacity} total_premium={@cover.premium()}"
+    + field("cap", @terms.cap)
+    + field("latest", @cover.latest)
 }

@@ -16,13 +16,18 @@ pub fn parse_login(line: [u8]) -> Login {
 
 pub fn parse(line: [u8]) -> Request {
   text = line.utf8() else fail Refusal.unknown_command
-  match text.words().list()[..] {
-    ["LOAD", name, retention, limit, reinstatements, rate] => :load(parse_name(name), Terms {
-      retention: parse_cents(retention),
-      limit: parse_positive_cents(limit),
-      reinstatements: parse_reinstatements(reinstatements),
-      rate: parse_rate(rate),
-    })
+  words = text.words().list()
+  match words[..] {
+    ["LOAD", name, retention, limit, reinstatements, rate, ..] => {
+      cap = optional_word(words[6..], "cap=")
+      :load(parse_name(name), Terms {
+        retention: parse_cents(retention),
+        limit: parse_positive_cents(limit),
+        reinstatements: parse_reinstatements(reinstatements),
+        rate: parse_rate(rate),
+        cap: cap.map(word => parse_positive_cents(word)),
+      })
+    }
     ["SHOW", name] => :show(parse_name(name))
     ["POST", name, reference, loss] =>
       :post(parse_name(name), parse_reference(reference), parse_positive_cents(loss))
@@ -30,6 +35,13 @@ pub fn parse(line: [u8]) -> Request {
     ["LOAD" | "SHOW" | "POST" | "REVERSE", ..] => fail Refusal.wrong_arguments
     else => fail Refusal.unknown_command
   }
+}
+
+// Reads the words after a request's fixed ones. There may be one, which has to begin with `label`.
+fn optional_word(extra: [Str], label: Str) -> Text? {
+  if extra.is_empty() { return none }
+  [word] = extra else fail Refusal.wrong_arguments
+  word.strip_prefix(label) else fail Refusal.wrong_arguments
 }
 
 fn parse_name(word: Str) -> LayerName { LayerName.of(word) else fail Refusal.bad_name }
@@ -68,8 +80,14 @@ pub fn format(reply: Reply) -> Text {
 
 fn format_receipt(receipt: Receipt) -> Text {
   var line: Text = if receipt.is_repeat { "ALREADY" } else { "OK" }
-  if receipt.split is some(split) { line.add(" {format_split(split)}") }
-  line.add(" {format_cover(receipt.account.layer)}")
+  layer = receipt.account.layer
+  if receipt.split is some(split) {
+    line.add(" {format_split(split)}")
+    if layer.terms.cap is not none { line.add(" over_cap={split.over_cap}") }
+  }
+
+  line.add(" {format_cover(layer)}")
+  if layer.terms.cap is some(cap) { line.add(" cap={cap}") }
   if receipt.account.latest is some(reference) { line.add(" latest={reference}") }
   line
 }

@@ -8,9 +8,16 @@ test "LOAD takes the terms in order" {
   expect parse("LOAD Cat/2027-1  100 1000 2 7.125% ") == :load("Cat/2027-1", terms)
 }
 
+test "LOAD may end with a cap" {
+  terms = Terms { retention: 100, limit: 1000, reinstatements: 2, rate: 10, cap: 500 }
+  expect parse("LOAD cat 100 1000 2 10% cap=500") == :load("cat", terms)
+}
+
 test "the ends of each range are accepted" {
   expect refusal_of("LOAD a 0 1 0 0%") is none
   expect refusal_of("LOAD {"a".repeat(64)} 1000000000000000 1000000000000000 1000 100%") is none
+  expect refusal_of("LOAD a 0 1 0 0% cap=1") is none
+  expect refusal_of("LOAD a 0 1 0 0% cap=1000000000000000") is none
 }
 
 test "a malformed request is told why" {
@@ -35,6 +42,14 @@ test "a malformed request is told why" {
     ("LOAD a 0 1 0 -1%", :bad_rate),
     ("LOAD a 0 1 0 100.0001%", :bad_rate),
     ("LOAD a 0 1 0 1.00001%", :bad_rate),
+    ("LOAD a 0 1 0 0% cap=0", :bad_amount),
+    ("LOAD a 0 1 0 0% cap=", :bad_amount),
+    ("LOAD a 0 1 0 0% cap=-1", :bad_amount),
+    ("LOAD a 0 1 0 0% cap=1000000000000001", :bad_amount),
+    ("LOAD a 0 1 0 0% cap", :wrong_arguments),
+    ("LOAD a 0 1 0 0% CAP=1", :wrong_arguments),
+    ("LOAD a 0 1 0 0% cap=1 cap=1", :wrong_arguments),
+    ("LOAD - 0 1 0 0% 0", :wrong_arguments),
     ("SHOW", :wrong_arguments),
     ("POST a 5", :wrong_arguments),
     ("POST a - 5", :bad_reference),
