@@ -13,10 +13,10 @@ const min_token_size = 16
 pub type Role = underwriter | handler | broker
 
 pub table may_send(role: Role, request: Request) -> Bool {
-  _            | :show(_)                                => true
-  :underwriter | :load(_, _)                             => true
-  :handler     | :post(_, _, _) or :reverse_latest(_, _) => true
-  _            | _                                       => false
+  _            | :show(_)    => true
+  :underwriter | :load(_, _) => true
+  :handler     | :post(_, _, _, _) or :reverse_latest(_, _) => true
+  _            | _           => false
 }
 
 pub type Tokens { underwriters: config.Tokens, handlers: config.Tokens, brokers: config.Tokens }

@@ -3,9 +3,10 @@ part history
 
 import server/saved_state
 import server/store
+import ./event { Event }
 import ./layer { Layer, Split, Terms }
 import ./refusal { Refusal }
-import ./units { LayerName, PositiveCents, Reference }
+import ./units { EventName, LayerName, max_cents, PositiveCents, Reference }
 
 // A layer, and the latest of its losses that hasn't been reversed.
 pub data Account { layer: Layer, latest: Reference? = none }
@@ -18,11 +19,15 @@ data Entry {
   split: Split,
   previous: Reference?,  // The account's `latest` before this loss.
   is_reversed: Bool = false,
+  event: EventName? = none,  // Without one, the loss is an event by itself.
 }
 
 pub type Desk {
   accounts: store.Table<LayerName, Account> = store.Table(),
   entries: store.Table<(LayerName, Reference), Entry> = store.Table(),
+
+  // An event only has a row while it has a payment that hasn't been reversed.
+  events: store.Table<(LayerName, EventName), Event> = store.Table(),
 }
 
 pub Desk is store.Tables
@@ -78,23 +83,53 @@ pub Desk is saved_state.Stored {
 
 pub const database = saved_state.Database<Desk>.new()
 
-// What a request came to, with the account as it stands afterward. A repeat is a request that had
-// already been carried out, and changes nothing.
-pub data Receipt { account: Account, split: Split? = none, is_repeat: Bool = false }
+pub data NamedEvent { name: EventName, totals: Event }
+
+// What a request came to, with the account and any named event as they stand afterward. A repeat is
+// a request that had already been carried out, and changes nothing.
+pub data Receipt {
+  account: Account,
+  split: Split? = none,
+  event: NamedEvent? = none,
+  is_repeat: Bool = false,
+}
 
 fn Desk.account(self, name: LayerName) -> Account {
   @accounts.get(name) else fail Refusal.no_such_layer
 }
 
+// What a payment on `event` adds to. An unnamed event has no other payments.
+fn Desk.totals(self, name: LayerName, event: EventName?) -> Event {
+  event_name = event else return Event {}
+  @events.get((name, event_name)) else Event {}
+}
+
+fn Desk.set_totals(edit self, name: LayerName, event_name: EventName, totals: Event) {
+  if totals.payments == 0 {
+    @events.remove((name, event_name))
+  } else {
+    @events.put((name, event_name), totals)
+  }
+}
+
+fn Desk.named_event(self, name: LayerName, event: EventName?) -> NamedEvent? {
+  NamedEvent { name: try event, totals: @totals(name, event) }
+}
+
 pub fn Desk.layer_count(self) -> Size { @accounts.size() }
 
-// Whether this desk is `before`, apart from one layer's account and one of that layer's entries.
+// Whether this desk is `before`, apart from one layer's account, one of that layer's entries and
+// that entry's event.
 spec fn Desk.differs_only_at(self, before: Desk, name: LayerName, reference: Reference) -> Bool {
+  event = @entries.row((name, reference))?.event
   (every other: LayerName {
     if other != name { @accounts.row(other) == before.accounts.row(other) }
   })
-    and every key: (LayerName, Reference) {
+    and (every key: (LayerName, Reference) {
       if key != (name, reference) { @entries.row(key) == before.entries.row(key) }
+    })
+    and every key: (LayerName, EventName) {
+      if key.0 != name or event != key.1 { @events.row(key) == before.events.row(key) }
     }
 }
 
@@ -125,7 +160,7 @@ pub fn Desk.load(edit self, name: LayerName, terms: Terms) -> Receipt {
 
   claim if succeeds { @accounts.row(name) == result.account }
 
-  claim identical(@entries, old @entries)
+  claim identical(@entries, old @entries) and identical(@events, old @events)
   claim every other: LayerName {
     if other != name { @accounts.row(other) == (old @accounts).row(other) }
   }
@@ -145,11 +180,24 @@ pub fn Desk.load(edit self, name: LayerName, terms: Terms) -> Receipt {
 }
 
 // A handler who got no reply can safely post again, since a reference is only paid once.
-pub fn Desk.post(edit self, name: LayerName, reference: Reference, loss: PositiveCents) -> Receipt {
+pub fn Desk.post(
+  edit self,
+  name: LayerName,
+  reference: Reference,
+  loss: PositiveCents,
+  event: EventName? = none,
+) -> Receipt {
   spec is_new = (old @entries).row((name, reference)) is none
+  spec event_loss = (old self).totals(name, event).loss()
+  spec fits = event_loss + loss <= max_cents
 
-  // A new loss on a loaded layer is always accepted, and uses up just what its receipt says.
-  claim if is_new and (old @accounts).row(name) is some(was) {
+  // A new loss on a loaded layer is accepted unless its event would be too large, and uses up just
+  // what its receipt says.
+  claim if is_new and not fits and (old @accounts).row(name) is not none {
+    fails Refusal.event_too_large
+  }
+
+  claim if is_new and fits and (old @accounts).row(name) is some(was) {
     succeeds
       and not result.is_repeat
       and result.split is some(split)
@@ -159,39 +207,42 @@ pub fn Desk.post(edit self, name: LayerName, reference: Reference, loss: Positiv
   }
 
   // Its receipt has the layer's split, and it's recorded with that split as the latest entry.
-  claim if is_new and (old @accounts).row(name) is some(was) {
+  claim if is_new and fits and (old @accounts).row(name) is some(was) {
+    spec split = was.layer.split_of(loss, event_loss)
     succeeds
-      and result.split == was.layer.split_of(loss)
+      and result.split == split
       and result.account.latest == reference
       and @entries.row((name, reference))
-        == Entry { layer: name, loss, split: was.layer.split_of(loss), previous: was.latest }
+        == Entry { layer: name, loss, split, previous: was.latest, event }
   }
 
-  // So the insurer bears just the retention, goes uncovered below the cap only once the layer is
-  // used up, and isn't charged for what the original limit pays.
+  // So the insurer bears just what's left of the event's retention, goes uncovered below the cap
+  // only once the layer is used up, and isn't charged for what the original limit pays.
   claim if succeeds and is_new and result.split is some(split) {
     spec layer = result.account.layer
-    split.retained == min(loss, layer.terms.retention)
+    split.retained == min(loss, max(layer.terms.retention - event_loss, 0))
       and (split.uncovered == split.over_cap or layer.capacity() == 0)
       and split.premium <= split.reinstated
       and split.reinstated == min(split.paid, max(layer.recovered - layer.terms.limit, 0))
   }
 
   claim if succeeds { @accounts.row(name) == result.account }
+  claim if succeeds { result.event == @named_event(name, event) }
 
   // No reference is paid twice.
   claim if succeeds { @entries.row((name, reference)) is not none }
   claim if not is_new { identical(self, old self) }
 
-  // A repeat gets the first split again, unless it's been reversed or is for another amount.
+  // A repeat gets the first split again, unless it's been reversed or is for another amount or
+  // event.
   claim if (old @entries).row((name, reference)) is some(first)
       and (old @accounts).row(name) is some(account) {
     if first.is_reversed {
       fails Refusal.reversed
-    } else if first.loss != loss {
+    } else if first.loss != loss or first.event != event {
       fails Refusal.reference_used
     } else {
-      succeeds and result == Receipt { account, split: first.split, is_repeat: true }
+      succeeds and result.is_repeat and result.account == account and result.split == first.split
     }
   }
 
@@ -204,16 +255,26 @@ pub fn Desk.post(edit self, name: LayerName, reference: Reference, loss: Positiv
   var account = @account(name)
   if @entries.get((name, reference)) is some(earlier) {
     if earlier.is_reversed { fail Refusal.reversed }
-    if earlier.loss != loss { fail Refusal.reference_used }
-    return Receipt { account, split: earlier.split, is_repeat: true }
+    if earlier.loss != loss or earlier.event != event { fail Refusal.reference_used }
+    return Receipt {
+      account,
+      split: earlier.split,
+      event: @named_event(name, event),
+      is_repeat: true,
+    }
   }
 
-  split = account.layer.pay(loss)
-  @entries.insert((name, reference), Entry { layer: name, loss, split, previous: account.latest })
+  var totals = @totals(name, event)
+  if loss > totals.room() { fail Refusal.event_too_large }
+
+  split = totals.pay(edit account.layer, loss)
+  if event is some(event_name) { @set_totals(name, event_name, totals) }
+  entry = Entry { layer: name, loss, split, previous: account.latest, event }
+  @entries.insert((name, reference), entry)
   account.latest = reference
   @accounts.put(name, account)
   proof posting_keeps_valid(before, self, name, reference)
-  Receipt { account, split }
+  Receipt { account, split, event: @named_event(name, event) }
 }
 
 // The handler names the entry, so that they can't reverse one that a colleague has just posted.
@@ -225,7 +286,9 @@ pub fn Desk.reverse_latest(edit self, name: LayerName, reference: Reference) -> 
     (some(_), none) => fails Refusal.no_such_entry
     (some(was), some(entry)) => if entry.is_reversed {
       succeeds
-        and result == Receipt { account: was, split: entry.split, is_repeat: true }
+        and result.is_repeat
+        and result.account == was
+        and result.split == entry.split
         and identical(self, old self)
     } else if was.latest != reference {
       fails Refusal.not_latest
@@ -253,6 +316,10 @@ pub fn Desk.reverse_latest(edit self, name: LayerName, reference: Reference) -> 
   }
 
   claim if succeeds { @accounts.row(name) == result.account }
+  claim if succeeds {
+    result.event == @named_event(name, @entries.row((name, reference))?.event)
+  }
+
   claim if fails { identical(self, old self) }
   claim @differs_only_at(old self, name, reference)
   claim if (old self).is_valid() { @is_valid() }
@@ -261,7 +328,8 @@ pub fn Desk.reverse_latest(edit self, name: LayerName, reference: Reference) -> 
   var account = @account(name)
   entry = @entries.get((name, reference)) else fail Refusal.no_such_entry
   if entry.is_reversed {
-    return Receipt { account, split: entry.split, is_repeat: true }
+    event = @named_event(name, entry.event)
+    return Receipt { account, split: entry.split, event, is_repeat: true }
   }
 
   if account.latest != reference { fail Refusal.not_latest }
@@ -269,12 +337,18 @@ pub fn Desk.reverse_latest(edit self, name: LayerName, reference: Reference) -> 
     panic("the layer didn't pay its own latest entry")
   }
 
+  if entry.event is some(event_name) {
+    totals = @totals(name, event_name).before(entry.split)
+      else panic("an event's totals count each of its payments")
+    @set_totals(name, event_name, totals)
+  }
+
   account.layer.take_back(entry.split)
   account.latest = entry.previous
   @entries.put((name, reference), Entry { ..entry, is_reversed: true })
   @accounts.put(name, account)
   proof reversing_keeps_valid(before, self, name, reference)
-  Receipt { account, split: entry.split }
+  Receipt { account, split: entry.split, event: @named_event(name, entry.event) }
 }
 
 // Nothing calls this. Its claim is that the reversal of a loss that was just posted is never

@@ -10,17 +10,20 @@ import ./units { Cents, PositiveCents, Rate, Reinstatements }
 const units_in_whole_rate = 1_000_000  // A Rate counts in ten-thousandths of a percent.
 
 pub data Terms {
-  retention: Cents,  // What the insurer bears of each loss.
+  retention: Cents,  // What the insurer bears of each event.
   limit: PositiveCents,
   reinstatements: Reinstatements,
   rate: Rate,  // The premium, as a percentage of what's paid from reinstated limits.
-  cap: PositiveCents? = none,  // The most that the layer pays for one loss.
+  cap: PositiveCents? = none,  // The most that the layer pays for one event.
 }
 
-// The part of a loss that lies beyond the retention plus the cap.
-fn Terms.over_cap(self, loss: Cents) -> Cents {
+// What an event has still to bear of the retention, once its losses come to `event_loss`.
+pub fn Terms.retention_left(self, event_loss: Cents) -> Cents { max(@retention - event_loss, 0) }
+
+// The part of a further `loss` that takes an event beyond the retention plus the cap.
+fn Terms.over_cap(self, loss: Cents, event_loss: Cents) -> Cents {
   cap = @cap else return 0
-  max(loss - @retention - cap, 0)
+  max(loss - max(@retention + cap - event_loss, 0), 0)
 }
 
 // What became of one loss.
@@ -88,14 +91,21 @@ pub fn Layer.premium(self) -> Int {
   @reinstated().mul_div(@terms.rate.units, units_in_whole_rate, :half_up) else never
 }
 
-pub fn Layer.pay(edit self, loss: Cents) -> Split {
+// `event_loss` is the total of the earlier payments on the same event.
+pub fn Layer.pay(edit self, loss: Cents, event_loss: Cents = 0) -> Split {
   claim result.retained + result.paid + result.uncovered == loss
-  claim result.retained == min(loss, @terms.retention)
+  claim result.retained
+    == min(event_loss + loss, @terms.retention) - min(event_loss, @terms.retention)
   claim @terms == old @terms and @recovered == old @recovered + result.paid
 
   // What lies beyond the retention plus the cap is uncovered, whatever capacity is left.
   claim result.over_cap
-    == if @terms.cap is some(cap) { max(loss - (@terms.retention + cap), 0) } else { 0 }
+    == if @terms.cap is some(cap) {
+      max(event_loss + loss, @terms.retention + cap) - max(event_loss, @terms.retention + cap)
+    } else {
+      0
+    }
+
   claim result.over_cap <= result.uncovered
 
   // Nothing else is uncovered while the layer could still pay.
@@ -122,8 +132,8 @@ pub fn Layer.pay(edit self, loss: Cents) -> Split {
   claim result.premium <= result.reinstated <= result.paid
 
   before = self
-  retained = min(loss, @terms.retention)
-  over_cap = @terms.over_cap(loss)
+  retained = min(loss, @terms.retention_left(event_loss))
+  over_cap = @terms.over_cap(loss, event_loss)
   paid = min(loss - retained - over_cap, @capacity())
   @recovered += paid
   Split {
@@ -138,9 +148,9 @@ pub fn Layer.pay(edit self, loss: Cents) -> Split {
 }
 
 // The split that `pay` would give, for claims, which can't call a method that edits.
-pub fn Layer.split_of(self, loss: Cents) -> Split {
+pub fn Layer.split_of(self, loss: Cents, event_loss: Cents) -> Split {
   var layer = self
-  layer.pay(loss)
+  layer.pay(loss, event_loss)
 }
 
 // The layer as it was before it paid `split`, or none if it hasn't paid that much. It's for claims.

@@ -250,9 +250,12 @@ test "every reply is the one that a plain model gives" (terms: model.Terms, step
 }
 
 // Generated steps seldom reverse several entries in a row.
-test "a run of losses can be reversed to the start" (terms: model.Terms, losses: [model.Loss; 5]) {
+test "a run of losses can be reversed to the start" (
+  terms: model.Terms,
+  losses: [(model.Loss, model.EventName?); 5],
+) {
   var steps: List<Step> = [:load(:cat, terms)]
-  for i, loss in losses { steps.push(:post(:cat, model.Claim.all[i], loss)) }
+  for i, (loss, event) in losses { steps.push(:post(:cat, model.Claim.all[i], loss, event)) }
   for reference in reverse model.Claim.all { steps.push(:undo(:cat, reference)) }
 
   expect_model_replies(steps)
@@ -275,6 +278,38 @@ test "a cap is one of a layer's terms, and a LOAD is only a repeat if it matches
       == "OK retained=100 paid=1000 uncovered=2900"
         + " within_limit=1000 past_limit=0 reinstated=0 premium=0 over_cap=2900"
         + " limit_left=0 reinstatements_left=2 capacity=2000 total_premium=0 cap=1000 latest=quake"
+  })
+}
+
+test "an event belongs to one layer, and starts afresh once its payments are reversed" {
+  with_server(() => {
+    load_cat()
+    _ = ask("LOAD wind 100 1000 2 10%")
+    expect ask("POST cat p1 400 event=ana").starts_with("OK retained=100 paid=300 ")
+    expect ask("POST cat p2 400 event=ana").starts_with("OK retained=0 paid=400 ")
+    expect ask("POST wind p1 400 event=ana").starts_with("OK retained=100 paid=300 ")
+
+    expect ask("REVERSE cat p2").contains(" event=ana event_loss=400 event_paid=300 ")
+    expect ask("REVERSE cat p1").contains(" event=ana event_loss=0 event_paid=0 ")
+    expect ask("POST cat p3 150 event=ana").starts_with("OK retained=100 paid=50 ")
+    expect ask("REVERSE cat p2")
+      == "ALREADY retained=0 paid=400 uncovered=0 within_limit=400 past_limit=0 reinstated=0"
+        + " premium=0 event=ana event_loss=150 event_paid=50"
+        + " limit_left=950 reinstatements_left=2 capacity=2950 total_premium=0 latest=p3"
+    expect ask("POST cat p2 400 event=Bea") == "ERR reversed"
+  })
+}
+
+test "only a new payment can be too large for its event, and a reversal makes room again" {
+  with_server(() => {
+    load_cat()
+    expect ask("POST cat p1 1000000000000000 event=ana").starts_with("OK ")
+    expect ask("POST cat p2 1 event=ana") == "ERR event_too_large"
+    expect ask("POST cat p1 1000000000000000 event=ana").starts_with("ALREADY ")
+    expect ask("POST cat p1 1 event=ana") == "ERR reference_used"
+
+    _ = ask("REVERSE cat p1")
+    expect ask("POST cat p2 1 event=ana").starts_with("OK ")
   })
 }
 
@@ -533,7 +568,7 @@ fn random_step() -> Step {
   match Sim.below(5) {
     0 => :show(:cat)
     1 | 2 => :undo(:cat, reference)
-    else => :post(:cat, reference, 7 + Sim.below(2))
+    else => :post(:cat, reference, 7 + Sim.below(2), model.EventName.all.get(Sim.below(3)))
   }
 }
 
@@ -767,12 +802,12 @@ test "whatever fails, a confirmed layer is kept, and a retried one is loaded onc
 }
 
 test "whatever fails, a confirmed loss is kept, and a retried one is paid once" {
-  expect_to_survive_faults([:load(:cat, small_layer)], :post(:cat, :storm, 13))
+  expect_to_survive_faults([:load(:cat, small_layer)], :post(:cat, :storm, 13, none))
 }
 
 test "whatever fails, a confirmed reversal is kept, and a retried one takes back one entry" {
   expect_to_survive_faults(
-    [:load(:cat, small_layer), :post(:cat, :storm, 7), :post(:cat, :flood, 7)],
+    [:load(:cat, small_layer), :post(:cat, :storm, 7, none), :post(:cat, :flood, 7, none)],
     :undo(:cat, :flood),
   )
 }

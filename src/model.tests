@@ -4,13 +4,18 @@
 // There are few of each, and the amounts are small, so that generated steps often meet.
 pub type Name = cat | marine
 pub type Claim = storm | flood | quake | fire | hail
+pub type EventName = storm | ana  // One is also a reference, and has nothing to do with it.
 pub type Loss = Int where 1 <= it <= 20
 pub type Cap = Int where 1 <= it <= 15
 
 pub data Terms { retention: Int, limit: Int, reinstatements: Int, percent: Int, cap: Cap? = none }
   where 0 <= retention <= 3 and 1 <= limit <= 9 and 0 <= reinstatements <= 3 and 0 <= percent <= 100
 
-pub type Step = load(Name, Terms) | show(Name) | post(Name, Claim, Loss) | undo(Name, Claim)
+pub type Step =
+  | load(Name, Terms)
+  | show(Name)
+  | post(Name, Claim, Loss, EventName?)
+  | undo(Name, Claim)
 
 pub fn Step.line(self) -> Text {
   match self {
@@ -18,7 +23,7 @@ pub fn Step.line(self) -> Text {
       "LOAD {name} {terms.retention} {terms.limit} {terms.reinstatements} {terms.percent}%"
         + field("cap", terms.cap)
     :show(name) => "SHOW {name}"
-    :post(name, reference, loss) => "POST {name} {reference} {loss}"
+    :post(name, reference, loss, event) => "POST {name} {reference} {loss}" + field("event", event)
     :undo(name, reference) => "REVERSE {name} {reference}"
   }
 }
@@ -36,7 +41,16 @@ data Cover {
 
 fn Cover.premium(self) -> Int { (@premium_hundredths + 50) / 100 }
 
-data Posting { loss: Int, split: Text, cover_before: Cover, is_reversed: Bool = false }
+data Posting {
+  loss: Int,
+  event: EventName?,
+  retained: Int,
+  paid: Int,
+  split: Text,
+  cover_before: Cover,
+  is_reversed: Bool = false,
+}
+
 data Layer { terms: Terms, cover: Cover, postings: Map<Claim, Posting> = Map() }
 
 pub data Model { layers: Map<Name, Layer> = Map() }
@@ -46,9 +60,9 @@ pub fn Model.apply(edit self, step: Step) -> Text {
   match step {
     :load(name, terms) => @load(name, terms)
     :show(name) => "OK {(@layers.get(name) else return "ERR no_such_layer").describe()}"
-    :post(name, reference, loss) => {
+    :post(name, reference, loss, event) => {
       edit layer = @layers.get(name) else return "ERR no_such_layer"
-      layer.post(reference, loss)
+      layer.post(reference, loss, event)
     }
     :undo(name, reference) => {
       edit layer = @layers.get(name) else return "ERR no_such_layer"
@@ -68,19 +82,26 @@ fn Model.load(edit self, name: Name, terms: Terms) -> Text {
   "OK {layer.describe()}"
 }
 
-fn Layer.post(edit self, reference: Claim, loss: Int) -> Text {
+// The standing payments on an event. The model keeps no totals, and adds these up each time.
+fn Layer.payments_on(self, event: EventName?) -> List<Posting> {
+  @postings.values().filter(it => event is not none and it.event == event and not it.is_reversed)
+}
+
+fn Layer.post(edit self, reference: Claim, loss: Int, event: EventName?) -> Text {
   if @postings.get(reference) is some(posting) {
     if posting.is_reversed { return "ERR reversed" }
-    if posting.loss != loss { return "ERR reference_used" }
-    return "ALREADY {posting.split} {@describe()}"
+    if posting.loss != loss or posting.event != event { return "ERR reference_used" }
+    return "ALREADY {@receipt(posting)}"
   }
 
   cover_before = @cover
+  earlier = @payments_on(event)
   var retained = 0, within = 0, past = 0, reinstated = 0, uncovered = 0, over_cap = 0
   for cent in 1..=loss {
-    if retained < @terms.retention {
+    if earlier.sum(it => it.retained) + retained < @terms.retention {
       retained += 1
-    } else if @terms.cap is some(cap) and cent > @terms.retention + cap {
+    } else if @terms.cap is some(cap)
+        and earlier.sum(it => it.loss) + cent > @terms.retention + cap {
       uncovered += 1
       over_cap += 1
     } else if @cover.limit_left == 0 and @cover.reinstatements_left == 0 {
@@ -104,18 +125,26 @@ fn Layer.post(edit self, reference: Claim, loss: Int) -> Text {
     + " within_limit={within} past_limit={past}"
     + " reinstated={reinstated} premium={@cover.premium() - cover_before.premium()}"
     + field("over_cap", @terms.cap.map(_ => over_cap))
-  @postings[reference] = Posting { loss, split, cover_before }
-  "OK {split} {@describe()}"
+  posting = Posting { loss, event, retained, paid: within + past, split, cover_before }
+  @postings[reference] = posting
+  "OK {@receipt(posting)}"
 }
 
 fn Layer.undo(edit self, reference: Claim) -> Text {
   posting = @postings.get(reference) else return "ERR no_such_entry"
-  if posting.is_reversed { return "ALREADY {posting.split} {@describe()}" }
+  if posting.is_reversed { return "ALREADY {@receipt(posting)}" }
   if @cover.latest != reference { return "ERR not_latest" }
 
   @cover = posting.cover_before
   @postings[reference] = Posting { ..posting, is_reversed: true }
-  "OK {posting.split} {@describe()}"
+  "OK {@receipt(posting)}"
+}
+
+fn Layer.receipt(self, posting: Posting) -> Text {
+  event = posting.event else return "{posting.split} {@describe()}"
+  payments = @payments_on(event)
+  "{posting.split} event={event} event_loss={payments.sum(it => it.loss)}"
+    + " event_paid={payments.sum(it => it.paid)} {@describe()}"
 }
 
 fn Layer.describe(self) -> Text {

@@ -7,12 +7,12 @@ import server/rules
 import ./desk { database, Desk, Receipt }
 import ./layer { Terms }
 import ./refusal { Refusal }
-import ./units { LayerName, PositiveCents, Reference }
+import ./units { EventName, LayerName, PositiveCents, Reference }
 
 pub type Request =
   | show(name: LayerName)
   | load(name: LayerName, terms: Terms)
-  | post(name: LayerName, reference: Reference, loss: PositiveCents)
+  | post(name: LayerName, reference: Reference, loss: PositiveCents, event: EventName?)
   | reverse_latest(name: LayerName, reference: Reference)
 
 pub type Reply =
@@ -85,7 +85,10 @@ fn carry_out(request: Request) -> Receipt {
   // Each of these is only called for its own request, with that request's arguments.
   claim before Desk.show(_, name) { request == :show(name) }
   claim before Desk.load(_, name, terms) { request == :load(name, terms) }
-  claim before Desk.post(_, name, reference, loss) { request == :post(name, reference, loss) }
+  claim before Desk.post(_, name, reference, loss, event) {
+    request == :post(name, reference, loss, event)
+  }
+
   claim before Desk.reverse_latest(_, name, reference) {
     request == :reverse_latest(name, reference)
   }
@@ -93,7 +96,7 @@ fn carry_out(request: Request) -> Receipt {
   match request {
     :show(name) => database.state().show(name)
     :load(name, terms) => add(state => state.load(name, terms))
-    :post(name, reference, loss) => add(state => state.post(name, reference, loss))
+    :post(name, reference, loss, event) => add(state => state.post(name, reference, loss, event))
     :reverse_latest(name, reference) => save(state => state.reverse_latest(name, reference))
   }
 }

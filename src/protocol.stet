@@ -1,10 +1,12 @@
 // Reads a line as a request, and writes a reply as a line. README.md describes both.
 import ./access { Role }
-import ./desk { Receipt }
+import ./desk { NamedEvent, Receipt }
 import ./layer { Layer, Split, Terms }
 import ./owner { Reply, Request }
 import ./refusal { Refusal }
-import ./units { Cents, LayerName, Percent, PositiveCents, Rate, Reference, Reinstatements }
+import ./units {
+  Cents, EventName, LayerName, Percent, PositiveCents, Rate, Reference, Reinstatements,
+}
 
 pub data Login { role: Role, token: Text }
 
@@ -29,8 +31,15 @@ pub fn parse(line: [u8]) -> Request {
       })
     }
     ["SHOW", name] => :show(parse_name(name))
-    ["POST", name, reference, loss] =>
-      :post(parse_name(name), parse_reference(reference), parse_positive_cents(loss))
+    ["POST", name, reference, loss, ..] => {
+      event = optional_word(words[4..], "event=")
+      :post(
+        parse_name(name),
+        parse_reference(reference),
+        parse_positive_cents(loss),
+        event.map(word => parse_event(word)),
+      )
+    }
     ["REVERSE", name, reference] => :reverse_latest(parse_name(name), parse_reference(reference))
     ["LOAD" | "SHOW" | "POST" | "REVERSE", ..] => fail Refusal.wrong_arguments
     else => fail Refusal.unknown_command
@@ -47,6 +56,8 @@ fn optional_word(extra: [Str], label: Str) -> Text? {
 fn parse_name(word: Str) -> LayerName { LayerName.of(word) else fail Refusal.bad_name }
 
 fn parse_reference(word: Str) -> Reference { Reference.of(word) else fail Refusal.bad_reference }
+
+fn parse_event(word: Str) -> EventName { EventName.of(word) else fail Refusal.bad_event }
 
 fn parse_cents(word: Str) -> Cents {
   number = word.parse_digits(10) else fail Refusal.bad_amount
@@ -86,6 +97,7 @@ fn format_receipt(receipt: Receipt) -> Text {
     if layer.terms.cap is not none { line.add(" over_cap={split.over_cap}") }
   }
 
+  if receipt.event is some(event) { line.add(" {format_event(event)}") }
   line.add(" {format_cover(layer)}")
   if layer.terms.cap is some(cap) { line.add(" cap={cap}") }
   if receipt.account.latest is some(reference) { line.add(" latest={reference}") }
@@ -96,6 +108,10 @@ fn format_split(split: Split) -> Text {
   "retained={split.retained} paid={split.paid} uncovered={split.uncovered}"
     + " within_limit={split.within_limit} past_limit={split.past_limit()}"
     + " reinstated={split.reinstated} premium={split.premium}"
+}
+
+fn format_event(event: NamedEvent) -> Text {
+  "event={event.name} event_loss={event.totals.loss()} event_paid={event.totals.paid}"
 }
 
 fn format_cover(cover: Layer) -> Text {

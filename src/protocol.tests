@@ -13,11 +13,17 @@ test "LOAD may end with a cap" {
   expect parse("LOAD cat 100 1000 2 10% cap=500") == :load("cat", terms)
 }
 
+test "POST may end with an event" {
+  expect parse("POST cat p1 400") == :post("cat", "p1", 400, none)
+  expect parse("POST cat p1 400 event=Ana/2027") == :post("cat", "p1", 400, "Ana/2027")
+}
+
 test "the ends of each range are accepted" {
   expect refusal_of("LOAD a 0 1 0 0%") is none
   expect refusal_of("LOAD {"a".repeat(64)} 1000000000000000 1000000000000000 1000 100%") is none
   expect refusal_of("LOAD a 0 1 0 0% cap=1") is none
   expect refusal_of("LOAD a 0 1 0 0% cap=1000000000000000") is none
+  expect refusal_of("POST a x 1 event={"e".repeat(64)}") is none
 }
 
 test "a malformed request is told why" {
@@ -55,6 +61,16 @@ test "a malformed request is told why" {
     ("POST a - 5", :bad_reference),
     ("REVERSE a", :wrong_arguments),
     ("REVERSE a -", :bad_reference),
+    ("REVERSE a x event=e", :wrong_arguments),
+    ("POST a x 5 event=", :bad_event),
+    ("POST a x 5 event=_e", :bad_event),
+    ("POST a x 5 event=event=e", :bad_event),
+    ("POST a x 5 event={"e".repeat(65)}", :bad_event),
+    ("POST a x 5 e", :wrong_arguments),
+    ("POST a x 5 cap=5", :wrong_arguments),
+    ("POST a x 5 event=e event=e", :wrong_arguments),
+    ("POST a x event=e 5", :wrong_arguments),
+    ("POST a x event=e", :bad_amount),
     ("POST a x 0", :bad_amount),
     ("POST a x -5", :bad_amount),
     ("POST a x 1000000000000001", :bad_amount),

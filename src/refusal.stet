@@ -7,12 +7,14 @@ pub type Refusal =
   | wrong_arguments  // There are too many or too few.
   | bad_name
   | bad_reference
+  | bad_event
   | bad_amount
   | bad_reinstatements
   | bad_rate
-  | layer_exists  // A layer of that name has other terms.
+  | layer_exists  // A layer of that name has other terms, or another cap.
   | no_such_layer
-  | reference_used  // The layer has a loss of another amount under that reference.
-  | reversed        // That loss was reversed, so its correction needs a new reference.
+  | reference_used   // The layer has a loss of another amount or event under that reference.
+  | reversed         // That loss was reversed, so its correction needs a new reference.
+  | event_too_large  // The event's total loss would be over 10^15.
   | no_such_entry
   | not_latest  // The layer has a later loss that hasn't been reversed.

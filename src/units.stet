@@ -14,6 +14,7 @@ pub type Rate = Percent where 0 <= it <= 100
 
 pub type LayerName = Text where is_name(it)
 pub type Reference = Text where is_name(it)  // A handler's own name for one loss.
+pub type EventName = Text where is_name(it)
 
 fn is_name(text: Str) -> Bool {
   1 <= text.size <= 64
