@@ -6,7 +6,9 @@ import server/store
 import ./event { Event }
 import ./layer { Layer, Split, Terms }
 import ./refusal { Refusal }
-import ./units { EventName, LayerName, max_cents, PositiveCents, Reference }
+import ./units { Cents, EventName, LayerName, max_cents, PositiveCents, Reference }
+
+const events_per_reply = 10
 
 // A layer, and the latest of its losses that hasn't been reversed.
 pub data Account { layer: Layer, latest: Reference? = none }
@@ -94,6 +96,8 @@ pub data Receipt {
   is_repeat: Bool = false,
 }
 
+pub data EventReport { totals: Event, retention_left: Cents, can_pay: Cents }
+
 fn Desk.account(self, name: LayerName) -> Account {
   @accounts.get(name) else fail Refusal.no_such_layer
 }
@@ -141,6 +145,34 @@ pub fn Desk.show(self, name: LayerName) -> Receipt {
   }
 
   Receipt { account: @account(name) }
+}
+
+pub fn Desk.show_event(self, name: LayerName, event_name: EventName) -> EventReport {
+  claim match (@accounts.row(name), @events.row((name, event_name))) {
+    (none, _) => fails Refusal.no_such_layer
+    (some(_), none) => fails Refusal.no_such_event
+    (some(account), some(totals)) => succeeds
+      and result.totals == totals
+      and result.retention_left == max(account.layer.terms.retention - totals.loss(), 0)
+      and result.can_pay == totals.can_pay(account.layer)
+  }
+
+  layer = @account(name).layer
+  totals = @events.get((name, event_name)) else fail Refusal.no_such_event
+  EventReport {
+    totals,
+    retention_left: layer.terms.retention_left(totals.loss()),
+    can_pay: totals.can_pay(layer),
+  }
+}
+
+// The first few of a layer's events, in byte order, starting after `after` if that's given.
+pub fn Desk.list_events(self, name: LayerName, after: EventName?) -> List<EventName> {
+  if not @accounts.has(name) { fail Refusal.no_such_layer }
+
+  var rows = @events.all().under(name)
+  if after is some(last_seen) { rows = rows.after((name, last_seen)) }
+  rows.limit(events_per_reply).keys().map(((_, event_name)) => event_name)
 }
 
 pub fn Desk.load(edit self, name: LayerName, terms: Terms) -> Receipt {

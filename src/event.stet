@@ -23,6 +23,21 @@ pub fn Event.keeps_to(self, terms: Terms) -> Bool {
   @retained == min(@loss(), terms.retention) and (terms.cap is not some(cap) or @paid <= cap)
 }
 
+// The most that `layer` could still pay on this event, which is what it would pay of the largest
+// payment that the event can take.
+pub fn Event.can_pay(self, layer: Layer) -> Cents {
+  spec due = max(max_cents - max(@loss(), layer.terms.retention), 0)
+  spec below_cap = if layer.terms.cap is some(cap) {
+    max(cap - (@loss() - @retained), 0)
+  } else {
+    due
+  }
+
+  claim if @keeps_to(layer.terms) { result == min(layer.capacity(), min(due, below_cap)) }
+
+  layer.split_of(@room(), @loss()).paid
+}
+
 // Has `layer` pay a loss on this event.
 pub fn Event.pay(edit self, edit layer: Layer, loss: PositiveCents) -> Split {
   require loss <= @room()

@@ -16,3 +16,12 @@ test "a payment can only be taken out of an event that could have had it" {
   expect Event {}.before(split) is none
   expect Event { payments: 1, retained: 500 }.before(split) is none
 }
+
+test "the layer can't pay on a loss that the event has no room for" {
+  var layer = Layer(Terms { retention: 500, limit: max_cents, reinstatements: 2, rate: 0 })
+  var event = Event {}
+  _ = event.pay(edit layer, 100)
+  expect event.can_pay(layer) == max_cents - 500
+  expect event.pay(edit layer, max_cents - 100).paid == max_cents - 500
+  expect event.can_pay(layer) == 0
+}

@@ -147,7 +147,7 @@ pub fn Layer.pay(edit self, loss: Cents, event_loss: Cents = 0) -> Split {
   }
 }
 
-// The split that `pay` would give, for claims, which can't call a method that edits.
+// The split that `pay` would give.
 pub fn Layer.split_of(self, loss: Cents, event_loss: Cents) -> Split {
   var layer = self
   layer.pay(loss, event_loss)

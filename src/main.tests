@@ -152,6 +152,8 @@ test "a reversal that's sent again takes back nothing more, and its loss can't b
 test "a layer that wasn't loaded has no cover" {
   with_server(() => {
     expect ask("SHOW cat") == "ERR no_such_layer"
+    expect ask("SHOW cat event=ana") == "ERR no_such_layer"
+    expect ask("EVENTS cat") == "ERR no_such_layer"
     expect ask("POST cat storm 5") == "ERR no_such_layer"
     expect ask("REVERSE cat storm") == "ERR no_such_layer"
   })
@@ -255,10 +257,15 @@ test "a run of losses can be reversed to the start" (
   losses: [(model.Loss, model.EventName?); 5],
 ) {
   var steps: List<Step> = [:load(:cat, terms)]
+  questions: List<Step> = [
+    :show_event(:cat, :ana),
+    :show_event(:cat, :storm),
+    :list_events(:cat, none),
+  ]
   for i, (loss, event) in losses { steps.push(:post(:cat, model.Claim.all[i], loss, event)) }
-  for reference in reverse model.Claim.all { steps.push(:undo(:cat, reference)) }
+  for reference in reverse model.Claim.all { steps += questions + [Step.undo(:cat, reference)] }
 
-  expect_model_replies(steps)
+  expect_model_replies(steps + questions)
 }
 
 // ## Events and the cap
@@ -313,6 +320,37 @@ test "only a new payment can be too large for its event, and a reversal makes ro
   })
 }
 
+test "events are listed ten at a time" {
+  with_server(() => {
+    _ = ask("LOAD hail 0 100 0 0%")
+    for i in 1..=12 { _ = ask("POST hail p{i} 1 event=e{i}") }
+
+    expect ask("EVENTS hail") == "OK e1 e10 e11 e12 e2 e3 e4 e5 e6 e7"
+    expect ask("EVENTS hail after=e1") == "OK e10 e11 e12 e2 e3 e4 e5 e6 e7 e8"
+    expect ask("EVENTS hail after=e7") == "OK e8 e9"
+  })
+}
+
+test "events are listed in byte order, and only for their own layer" {
+  with_server(() => {
+    for name in ["ca", "cat", "cat-", "cat2"] {
+      _ = ask("LOAD {name} 0 100 0 0%")
+      _ = ask("POST {name} first 1 event=of-{name}")
+    }
+
+    for event in ["aa", "a_", "aA", "a0", "a/", "a.", "a-", "a", "Z"] {
+      _ = ask("POST cat {event} 1 event={event}")
+    }
+
+    expect ask("EVENTS cat") == "OK Z a a- a. a/ a0 aA a_ aa of-cat"
+    expect ask("EVENTS cat after=a") == "OK a- a. a/ a0 aA a_ aa of-cat"
+    expect ask("EVENTS cat after=of") == "OK of-cat"
+    expect ask("EVENTS cat after=z") == "OK"
+    expect ask("EVENTS cat2 after=0") == "OK of-cat2"
+    expect ask("EVENTS ca") == "OK of-ca"
+  })
+}
+
 // ## Signing in
 
 test "nothing runs without a token for the role that's named" {
@@ -340,10 +378,13 @@ test "every role can look at a layer, but only does its own work" {
       if role != "underwriter" { expect send(role, "LOAD new 0 1 0 0%") == "ERR not_allowed" }
       if role != "handler" {
         expect send(role, "POST cat storm 800") == "ERR not_allowed"
+        expect send(role, "POST cat storm 800 event=ana") == "ERR not_allowed"
         expect send(role, "REVERSE cat storm") == "ERR not_allowed"
       }
 
       expect send(role, "SHOW cat") == "OK {untouched}"
+      expect send(role, "SHOW cat event=ana") == "ERR no_such_event"
+      expect send(role, "EVENTS cat") == "OK"
     }
   })
 }

@@ -14,6 +14,8 @@ pub data Terms { retention: Int, limit: Int, reinstatements: Int, percent: Int, 
 pub type Step =
   | load(Name, Terms)
   | show(Name)
+  | show_event(Name, EventName)
+  | list_events(Name, EventName?)
   | post(Name, Claim, Loss, EventName?)
   | undo(Name, Claim)
 
@@ -23,6 +25,8 @@ pub fn Step.line(self) -> Text {
       "LOAD {name} {terms.retention} {terms.limit} {terms.reinstatements} {terms.percent}%"
         + field("cap", terms.cap)
     :show(name) => "SHOW {name}"
+    :show_event(name, event) => "SHOW {name} event={event}"
+    :list_events(name, after) => "EVENTS {name}" + field("after", after)
     :post(name, reference, loss, event) => "POST {name} {reference} {loss}" + field("event", event)
     :undo(name, reference) => "REVERSE {name} {reference}"
   }
@@ -46,6 +50,8 @@ data Posting {
   event: EventName?,
   retained: Int,
   paid: Int,
+  uncovered: Int,
+  premium: Int,
   split: Text,
   cover_before: Cover,
   is_reversed: Bool = false,
@@ -60,6 +66,10 @@ pub fn Model.apply(edit self, step: Step) -> Text {
   match step {
     :load(name, terms) => @load(name, terms)
     :show(name) => "OK {(@layers.get(name) else return "ERR no_such_layer").describe()}"
+    :show_event(name, event) =>
+      (@layers.get(name) else return "ERR no_such_layer").show_event(event)
+    :list_events(name, after) =>
+      (@layers.get(name) else return "ERR no_such_layer").list_events(after)
     :post(name, reference, loss, event) => {
       edit layer = @layers.get(name) else return "ERR no_such_layer"
       layer.post(reference, loss, event)
@@ -121,11 +131,22 @@ fn Layer.post(edit self, reference: Claim, loss: Int, event: EventName?) -> Text
 
   @cover.premium_hundredths += reinstated * @terms.percent
   @cover.latest = reference
+  premium = @cover.premium() - cover_before.premium()
   split = "retained={retained} paid={within + past} uncovered={uncovered}"
     + " within_limit={within} past_limit={past}"
-    + " reinstated={reinstated} premium={@cover.premium() - cover_before.premium()}"
+    + " reinstated={reinstated} premium={premium}"
     + field("over_cap", @terms.cap.map(_ => over_cap))
-  posting = Posting { loss, event, retained, paid: within + past, split, cover_before }
+  posting = Posting {
+    loss,
+    event,
+    retained,
+    paid: within + past,
+    uncovered,
+    premium,
+    split,
+    cover_before,
+  }
+
   @postings[reference] = posting
   "OK {@receipt(posting)}"
 }
@@ -140,6 +161,32 @@ fn Layer.undo(edit self, reference: Claim) -> Text {
   "OK {@receipt(posting)}"
 }
 
+fn Layer.show_event(self, event: EventName) -> Text {
+  payments = @payments_on(event)
+  if payments.is_empty() { return "ERR no_such_event" }
+
+  retained = payments.sum(it => it.retained)
+  paid = payments.sum(it => it.paid)
+  can_pay = if @terms.cap is some(cap) { min(@capacity(), cap - paid) } else { @capacity() }
+  "OK payments={payments.size} loss={payments.sum(it => it.loss)} retained={retained} paid={paid}"
+    + " uncovered={payments.sum(it => it.uncovered)} premium={payments.sum(it => it.premium)}"
+    + " retention_left={@terms.retention - retained} can_pay={can_pay}"
+}
+
+fn Layer.list_events(self, after: EventName?) -> Text {
+  var line: Text = "OK"
+  for event in [EventName.ana, EventName.storm] {
+    is_later = after is not some(last_seen) or event.name > last_seen.name
+    if is_later and not @payments_on(event).is_empty() { line.add(" {event}") }
+  }
+
+  line
+}
+
+fn Layer.capacity(self) -> Int {
+  @cover.limit_left + @cover.reinstatements_left * @terms.limit
+}
+
 fn Layer.receipt(self, posting: Posting) -> Text {
   event = posting.event else return "{posting.split} {@describe()}"
   payments = @payments_on(event)
@@ -148,9 +195,8 @@ fn Layer.receipt(self, posting: Posting) -> Text {
 }
 
 fn Layer.describe(self) -> Text {
-  capacity = @cover.limit_left + @cover.reinstatements_left * @terms.limit
   "limit_left={@cover.limit_left} reinstatements_left={@cover.reinstatements_left}"
-    + " capacity={capacity} total_premium={@cover.premium()}"
+    + " capacity={@capacity()} total_premium={@cover.premium()}"
     + field("cap", @terms.cap)
     + field("latest", @cover.latest)
 }

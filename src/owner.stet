@@ -4,19 +4,23 @@ import error
 import server/config
 import server/mailbox
 import server/rules
-import ./desk { database, Desk, Receipt }
+import ./desk { database, Desk, EventReport, Receipt }
 import ./layer { Terms }
 import ./refusal { Refusal }
 import ./units { EventName, LayerName, PositiveCents, Reference }
 
 pub type Request =
   | show(name: LayerName)
+  | show_event(name: LayerName, event: EventName)
+  | list_events(name: LayerName, after: EventName?)
   | load(name: LayerName, terms: Terms)
   | post(name: LayerName, reference: Reference, loss: PositiveCents, event: EventName?)
   | reverse_latest(name: LayerName, reference: Reference)
 
 pub type Reply =
   | done(Receipt)
+  | event(EventReport)
+  | event_names(List<EventName>)
   | refused(Refusal)
   | not_saved        // The disk or the memory is full, or the server is stopping.
   | outcome_unknown  // The change may or may not have been saved.
@@ -61,14 +65,15 @@ pub fn serve() { mailbox.serve(Requests, answer) }
 pub fn ask(request: Request) -> Reply {
   claim before mailbox.call<Request, Reply>(_, sent, _) { sent == request }
 
-  mailbox.call(Requests, request, is_read_only: request is :show(_)) catch e { reply_to_failure(e) }
+  is_read_only = request is :show(_) | :show_event(_, _) | :list_events(_, _)
+  mailbox.call(Requests, request, is_read_only: is_read_only) catch e { reply_to_failure(e) }
 }
 
 fn answer(request: Request) -> Reply {
   claim before carry_out(given) { given == request }
 
-  receipt = carry_out(request) catch e {
-    return match e {
+  carry_out(request) catch e {
+    match e {
       Refusal(reason) => :refused(reason)
       MemoryIsFull(_) => {
         log_lack_of_memory("can't carry out a request: memory is nearly full")
@@ -77,13 +82,13 @@ fn answer(request: Request) -> Reply {
       error.Error(failure) => reply_to_failure(failure)
     }
   }
-
-  :done(receipt)
 }
 
-fn carry_out(request: Request) -> Receipt {
+fn carry_out(request: Request) -> Reply {
   // Each of these is only called for its own request, with that request's arguments.
   claim before Desk.show(_, name) { request == :show(name) }
+  claim before Desk.show_event(_, name, event) { request == :show_event(name, event) }
+  claim before Desk.list_events(_, name, after) { request == :list_events(name, after) }
   claim before Desk.load(_, name, terms) { request == :load(name, terms) }
   claim before Desk.post(_, name, reference, loss, event) {
     request == :post(name, reference, loss, event)
@@ -94,10 +99,13 @@ fn carry_out(request: Request) -> Receipt {
   }
 
   match request {
-    :show(name) => database.state().show(name)
-    :load(name, terms) => add(state => state.load(name, terms))
-    :post(name, reference, loss, event) => add(state => state.post(name, reference, loss, event))
-    :reverse_latest(name, reference) => save(state => state.reverse_latest(name, reference))
+    :show(name) => :done(database.state().show(name))
+    :show_event(name, event) => :event(database.state().show_event(name, event))
+    :list_events(name, after) => :event_names(database.state().list_events(name, after))
+    :load(name, terms) => :done(add(state => state.load(name, terms)))
+    :post(name, reference, loss, event) =>
+      :done(add(state => state.post(name, reference, loss, event)))
+    :reverse_latest(name, reference) => :done(save(state => state.reverse_latest(name, reference)))
   }
 }
 

@@ -1,6 +1,6 @@
 // Reads a line as a request, and writes a reply as a line. README.md describes both.
 import ./access { Role }
-import ./desk { NamedEvent, Receipt }
+import ./desk { EventReport, NamedEvent, Receipt }
 import ./layer { Layer, Split, Terms }
 import ./owner { Reply, Request }
 import ./refusal { Refusal }
@@ -30,7 +30,14 @@ pub fn parse(line: [u8]) -> Request {
         cap: cap.map(word => parse_positive_cents(word)),
       })
     }
-    ["SHOW", name] => :show(parse_name(name))
+    ["SHOW", name, ..] => match optional_word(words[2..], "event=") {
+      none => :show(parse_name(name))
+      some(event) => :show_event(parse_name(name), parse_event(event))
+    }
+    ["EVENTS", name, ..] => {
+      after = optional_word(words[2..], "after=")
+      :list_events(parse_name(name), after.map(word => parse_event(word)))
+    }
     ["POST", name, reference, loss, ..] => {
       event = optional_word(words[4..], "event=")
       :post(
@@ -41,7 +48,7 @@ pub fn parse(line: [u8]) -> Request {
       )
     }
     ["REVERSE", name, reference] => :reverse_latest(parse_name(name), parse_reference(reference))
-    ["LOAD" | "SHOW" | "POST" | "REVERSE", ..] => fail Refusal.wrong_arguments
+    ["LOAD" | "SHOW" | "EVENTS" | "POST" | "REVERSE", ..] => fail Refusal.wrong_arguments
     else => fail Refusal.unknown_command
   }
 }
@@ -83,6 +90,8 @@ fn parse_rate(word: Str) -> Rate {
 pub fn format(reply: Reply) -> Text {
   match reply {
     :done(receipt) => format_receipt(receipt)
+    :event(report) => format_report(report)
+    :event_names(names) => if names.is_empty() { "OK" } else { "OK {names.join(" ")}" }
     :refused(reason) => "ERR {reason.name}"
     :not_saved => "ERR not_saved"
     :outcome_unknown => "ERR outcome_unknown"
@@ -102,6 +111,13 @@ fn format_receipt(receipt: Receipt) -> Text {
   if layer.terms.cap is some(cap) { line.add(" cap={cap}") }
   if receipt.account.latest is some(reference) { line.add(" latest={reference}") }
   line
+}
+
+fn format_report(report: EventReport) -> Text {
+  totals = report.totals
+  "OK payments={totals.payments} loss={totals.loss()} retained={totals.retained}"
+    + " paid={totals.paid} uncovered={totals.uncovered} premium={totals.premium}"
+    + " retention_left={report.retention_left} can_pay={report.can_pay}"
 }
 
 fn format_split(split: Split) -> Text {

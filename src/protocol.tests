@@ -57,6 +57,15 @@ test "a malformed request is told why" {
     ("LOAD a 0 1 0 0% cap=1 cap=1", :wrong_arguments),
     ("LOAD - 0 1 0 0% 0", :wrong_arguments),
     ("SHOW", :wrong_arguments),
+    ("SHOW a e", :wrong_arguments),
+    ("SHOW a after=e", :wrong_arguments),
+    ("SHOW a event=e event=e", :wrong_arguments),
+    ("SHOW a event=", :bad_event),
+    ("EVENTS", :wrong_arguments),
+    ("EVENTS a event=e", :wrong_arguments),
+    ("EVENTS a after=e f", :wrong_arguments),
+    ("EVENTS -", :bad_name),
+    ("EVENTS a after=", :bad_event),
     ("POST a 5", :wrong_arguments),
     ("POST a - 5", :bad_reference),
     ("REVERSE a", :wrong_arguments),

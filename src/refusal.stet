@@ -16,5 +16,6 @@ pub type Refusal =
   | reference_used   // The layer has a loss of another amount or event under that reference.
   | reversed         // That loss was reversed, so its correction needs a new reference.
   | event_too_large  // The event's total loss would be over 10^15.
+  | no_such_event    // The layer has no standing payment on that event.
   | no_such_entry
   | not_latest  // The layer has a later loss that hasn't been reversed.

@@ -54,7 +54,7 @@ fn respond(role: Role, line: [u8]) -> Reply {
   // Only an underwriter loads a layer, and only a handler posts or reverses a loss.
   claim before owner.ask(asked) {
     match asked {
-      :show(_) => true
+      :show(_) | :show_event(_, _) | :list_events(_, _) => true
       :load(_, _) => role is :underwriter
       :post(_, _, _, _) | :reverse_latest(_, _) => role is :handler
     }
