@@ -43,13 +43,17 @@ fn role_for(request: Str) -> Str {
   if request.starts_with("LOAD") { "underwriter" } else { "handler" }
 }
 
-// Sends one request on a connection of its own, in the role that the request needs.
-fn ask(request: Str) -> Text {
-  sign_in("once", role_for(request))
+// Sends one request on a connection of its own.
+fn ask_as(role: Str, request: Str) -> Text {
+  sign_in("once", role)
   reply = send("once", request)
   close("once")
   reply
 }
+
+fn ask(request: Str) -> Text { ask_as(role_for(request), request) }
+
+fn ask_as_broker(request: Str) -> Text { ask_as("broker", request) }
 
 // The cover of "LOAD cat 100 1000 2 10%", before any loss.
 const untouched = "limit_left=1000 reinstatements_left=2 capacity=3000 total_premium=0"
@@ -349,6 +353,146 @@ test "events are listed in byte order, and only for their own layer" {
     expect ask("EVENTS cat2 after=0") == "OK of-cat2"
     expect ask("EVENTS ca") == "OK of-ca"
   })
+}
+
+// ## A desk from before events and caps
+
+// The journal that the program of that time wrote for `LOAD cat 100 1000 2 10%`,
+// `POST cat storm 800` and `POST cat flood 600`, without the zeros at its end.
+const old_journal = embed "../test/old-desk/"
+
+fn start_old_desk() {
+  kill()
+  for (name, bytes) in old_journal { write_file("data/{name}", bytes) }
+  start([])
+}
+
+test "old entries are repeated and reversed as they were" {
+  with_server(() => {
+    start_old_desk()
+    expect ask("LOAD cat 100 1000 2 10%").starts_with("ALREADY ")
+    expect ask("POST cat flood 600 event=flood") == "ERR reference_used"
+    expect ask("POST cat flood 600")
+      == "ALREADY retained=100 paid=500 uncovered=0"
+        + " within_limit=300 past_limit=200 reinstated=200 premium=20"
+        + " limit_left=800 reinstatements_left=1 capacity=1800 total_premium=20 latest=flood"
+    for reference in ["flood", "storm"] { expect ask("REVERSE cat {reference}").starts_with("OK ") }
+    expect ask("SHOW cat") == "OK {untouched}"
+  })
+}
+
+test "an old desk takes capped layers and events" {
+  with_server(() => {
+    start_old_desk()
+    instalments_bear_one_retention()
+    events_interleave_and_meet_the_cap()
+    repeats_and_the_list_survive_a_kill()
+    reversals_put_events_back()
+    capacity_runs_out_below_the_cap()
+    an_old_layer_takes_events()
+    refusals_change_nothing()
+  })
+}
+
+const ana_after_three_payments =
+  "OK payments=3 loss=1200 retained=500 paid=700 uncovered=0 premium=0 retention_left=0 can_pay=300"
+
+fn instalments_bear_one_retention() {
+  expect ask("LOAD wind 500 1000 2 10% cap=1000")
+    == "OK limit_left=1000 reinstatements_left=2 capacity=3000 total_premium=0 cap=1000"
+  expect ask("POST wind p1 400 event=ana").starts_with("OK retained=400 paid=0 uncovered=0 ")
+  expect ask("POST wind p2 400 event=ana")
+    == "OK retained=100 paid=300 uncovered=0"
+      + " within_limit=300 past_limit=0 reinstated=0 premium=0 over_cap=0"
+      + " event=ana event_loss=800 event_paid=300"
+      + " limit_left=700 reinstatements_left=2 capacity=2700 total_premium=0 cap=1000 latest=p2"
+  expect ask("POST wind p3 400 event=ana").starts_with("OK retained=0 paid=400 uncovered=0 ")
+  expect ask_as_broker("SHOW wind event=ana") == ana_after_three_payments
+}
+
+fn events_interleave_and_meet_the_cap() {
+  expect ask("POST wind p4 900 event=Bea")
+    == "OK retained=500 paid=400 uncovered=0"
+      + " within_limit=300 past_limit=100 reinstated=100 premium=10 over_cap=0"
+      + " event=Bea event_loss=900 event_paid=400"
+      + " limit_left=900 reinstatements_left=1 capacity=1900 total_premium=10 cap=1000 latest=p4"
+  expect ask("POST wind p5 700 event=ana")
+    == "OK retained=0 paid=300 uncovered=400"
+      + " within_limit=300 past_limit=0 reinstated=300 premium=30 over_cap=400"
+      + " event=ana event_loss=1900 event_paid=1000"
+      + " limit_left=600 reinstatements_left=1 capacity=1600 total_premium=40 cap=1000 latest=p5"
+  expect ask("REVERSE wind p4") == "ERR not_latest"
+}
+
+fn repeats_and_the_list_survive_a_kill() {
+  kill()
+  start([])
+  expect ask("POST wind p2 400 event=ana")
+    == "ALREADY retained=100 paid=300 uncovered=0"
+      + " within_limit=300 past_limit=0 reinstated=0 premium=0 over_cap=0"
+      + " event=ana event_loss=1900 event_paid=1000"
+      + " limit_left=600 reinstatements_left=1 capacity=1600 total_premium=40 cap=1000 latest=p5"
+  expect ask("POST wind p2 400") == "ERR reference_used"
+  expect ask("POST wind p2 400 event=Bea") == "ERR reference_used"
+  expect ask("LOAD wind 500 1000 2 10%") == "ERR layer_exists"
+  expect ask_as_broker("EVENTS wind") == "OK Bea ana"
+  expect ask_as_broker("EVENTS wind after=C") == "OK ana"
+  expect ask_as_broker("EVENTS wind after=ana") == "OK"
+}
+
+fn reversals_put_events_back() {
+  expect ask("REVERSE wind p5").starts_with("OK ")
+  expect ask_as_broker("SHOW wind event=ana") == ana_after_three_payments
+  expect ask("REVERSE wind p4")
+    == "OK retained=500 paid=400 uncovered=0"
+      + " within_limit=300 past_limit=100 reinstated=100 premium=10 over_cap=0"
+      + " event=Bea event_loss=0 event_paid=0"
+      + " limit_left=300 reinstatements_left=2 capacity=2300 total_premium=0 cap=1000 latest=p3"
+  expect ask_as_broker("SHOW wind event=Bea") == "ERR no_such_event"
+  expect ask_as_broker("EVENTS wind") == "OK ana"
+}
+
+fn capacity_runs_out_below_the_cap() {
+  expect ask("POST wind q1 4000")
+    == "OK retained=500 paid=1000 uncovered=2500"
+      + " within_limit=300 past_limit=700 reinstated=700 premium=70 over_cap=2500"
+      + " limit_left=300 reinstatements_left=1 capacity=1300 total_premium=70 cap=1000 latest=q1"
+  expect ask("POST wind q2 4000").starts_with("OK retained=500 paid=1000 ")
+  expect ask("POST wind p6 2000 event=Bea")
+    == "OK retained=500 paid=300 uncovered=1200"
+      + " within_limit=300 past_limit=0 reinstated=300 premium=30 over_cap=500"
+      + " event=Bea event_loss=2000 event_paid=300"
+      + " limit_left=0 reinstatements_left=0 capacity=0 total_premium=200 cap=1000 latest=p6"
+  expect ask_as_broker("SHOW wind event=ana").ends_with(" can_pay=0")
+}
+
+fn an_old_layer_takes_events() {
+  expect ask_as_broker("SHOW cat")
+    == "OK limit_left=800 reinstatements_left=1 capacity=1800 total_premium=20 latest=flood"
+  expect ask_as_broker("EVENTS cat") == "OK"
+  expect ask("POST cat s2 60 event=storm")
+    == "OK retained=60 paid=0 uncovered=0"
+      + " within_limit=0 past_limit=0 reinstated=0 premium=0"
+      + " event=storm event_loss=60 event_paid=0"
+      + " limit_left=800 reinstatements_left=1 capacity=1800 total_premium=20 latest=s2"
+  expect ask_as_broker("SHOW cat event=storm")
+    == "OK payments=1 loss=60 retained=60 paid=0 uncovered=0 premium=0 retention_left=40 can_pay=1800"
+  expect ask("POST cat s3 999999999999941 event=storm") == "ERR event_too_large"
+  expect ask("POST cat s3 999999999999940 event=storm").starts_with("OK retained=40 paid=1800 ")
+  expect ask("POST cat s3 999999999999940 event=storm")
+    .starts_with("ALREADY retained=40 paid=1800 ")
+}
+
+fn refusals_change_nothing() {
+  before = ask_as_broker("SHOW cat")
+  expect ask("POST cat s4 5 event=") == "ERR bad_event"
+  expect ask_as_broker("EVENTS cat after=_a") == "ERR bad_event"
+  expect ask("POST cat s4 5 storm") == "ERR wrong_arguments"
+  expect ask("POST cat s4 5 cap=5") == "ERR wrong_arguments"
+  expect ask("REVERSE cat s3 event=storm") == "ERR wrong_arguments"
+  expect ask("LOAD hail 0 100 0 0% cap=0") == "ERR bad_amount"
+  expect ask_as_broker("EVENTS hail") == "ERR no_such_layer"
+  expect ask_as_broker("SHOW cat") == before
 }
 
 // ## Signing in
