@@ -733,6 +733,24 @@ test "handlers who post at once can't recover more than the layer has" {
   })
 }
 
+test "handlers who pay on one event at once share its retention and its cap" {
+  with_server(() => {
+    _ = ask("LOAD wind 500 1000 2 10% cap=1000")
+    sign_in_handlers(3)
+    replies = simulate(only: [], () => {
+      tasks.map_index(3, i => send("handler-{i}", "POST wind p{i} 600 event=ana"))
+    })
+
+    for split in ["retained=500 paid=100", "retained=0 paid=600", "retained=0 paid=300"] {
+      expect replies.count(reply => reply.starts_with("OK {split} ")) == 1
+    }
+
+    expect ask("SHOW wind event=ana")
+      == "OK payments=3 loss=1800 retained=500 paid=1000 uncovered=300 premium=0"
+        + " retention_left=0 can_pay=0"
+  })
+}
+
 test "requests that queue behind a slow disk are carried out in order of arrival" {
   with_server(() => {
     load_cat()
@@ -750,9 +768,11 @@ test "requests that queue behind a slow disk are carried out in order of arrival
 // There are only three references, so that the steps conflict.
 fn random_step() -> Step {
   reference = model.Claim.all[Sim.below(3)]
-  match Sim.below(5) {
+  match Sim.below(8) {
     0 => :show(:cat)
-    1 | 2 => :undo(:cat, reference)
+    1 => :show_event(:cat, model.EventName.all[Sim.below(2)])
+    2 => :list_events(:cat, none)
+    3 | 4 => :undo(:cat, reference)
     else => :post(:cat, reference, 7 + Sim.below(2), model.EventName.all.get(Sim.below(3)))
   }
 }
@@ -976,7 +996,9 @@ fn expect_to_survive_faults(setup: [Step], step: Step) {
 
     power_loss()
     start([])
-    expect ask("SHOW cat") == expected.apply(:show(:cat))
+    for question in [Step.show(:cat), Step.show_event(:cat, :ana), Step.list_events(:cat, none)] {
+      expect ask(question.line()) == expected.apply(question)
+    }
   })
 }
 
@@ -994,6 +1016,22 @@ test "whatever fails, a confirmed reversal is kept, and a retried one takes back
   expect_to_survive_faults(
     [:load(:cat, small_layer), :post(:cat, :storm, 7, none), :post(:cat, :flood, 7, none)],
     :undo(:cat, :flood),
+  )
+}
+
+const capped_layer = model.Terms { ..small_layer, cap: 10 }
+
+test "whatever fails, a payment is added to its event once" {
+  expect_to_survive_faults(
+    [:load(:cat, capped_layer), :post(:cat, :storm, 7, :ana)],
+    :post(:cat, :flood, 7, :ana),
+  )
+}
+
+test "whatever fails, an event ends with the reversal of its only payment" {
+  expect_to_survive_faults(
+    [:load(:cat, capped_layer), :post(:cat, :storm, 13, :ana)],
+    :undo(:cat, :storm),
   )
 }
 

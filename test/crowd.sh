@@ -52,6 +52,8 @@ expect_handler_can_work() {
   reply=$(ask "$handler" "SHOW $layer")
   expect_equal "${reply%% *}" OK
   latest=${reply##*latest=}
+  expect_equal "$(ask "$handler" "SHOW $layer event=$layer" | cut -d ' ' -f 2)" payments=1
+  expect_equal "$(ask "$handler" "EVENTS $layer" | wc -w)" 11
   expect_equal "$(ask "$handler" "POST $layer $latest 1" | cut -d ' ' -f 1)" ALREADY
   expect_equal "$(ask "$handler" "REVERSE $layer $latest" | cut -d ' ' -f 1)" OK
 }
@@ -70,6 +72,8 @@ start_server 2> server.log
 # The longest names fill the memory soonest.
 layer=$(printf '%064d' 0)
 echo "LOAD $layer 0 1000000 0 0%" | session underwriter > /dev/null
+seq -f '%064g' 0 9 | awk -v layer="$layer" '{ print "POST", layer, "e" NR, 1, "event=" $1 }' \
+  | session handler > /dev/null
 for first in $(seq 1 1000 200000); do
   seq -f "POST $layer %064g 1" "$first" $((first + 999)) | pipeline handler > replies.txt
   grep -q '^OK ' replies.txt || break
@@ -95,5 +99,6 @@ expect_to_survive gather_strangers "$(printf '%01000d' 0)"
 expect_to_survive gather_strangers $'LOGIN handler guess\n'
 expect_to_survive gather_handlers ''
 expect_to_survive gather_handlers "$(repeat 500 "SHOW $layer")"
+expect_to_survive gather_handlers "$(repeat 500 "EVENTS $layer")"
 expect_to_survive gather_handlers "$(repeat 300 "POST $layer $layer 1")"
 expect_to_survive gather_handlers "$(repeat 30 "SHOW $(printf 'a %.0s' $(seq 500))")"
