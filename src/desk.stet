@@ -73,11 +73,30 @@ pub Desk is saved_state.Stored {
     )
     tx.guard_rule("a layer's premium is the sum of its entries'", premiums_match)
 
+    lone_losses_keep_terms = after.entries.all_changes(before.entries, ((name, _), was, now) => {
+      entry = now else return true
+      if was is not none or entry.event is not none { return true }
+      terms = after.accounts.get(name)?.layer.terms else return false
+      terms.allows(entry.loss, entry.split.retained, entry.split.paid)
+    })
+
+    kept_lone_losses =
+      tx.keeps_rule("an unnamed event keeps to the retention and the cap", lone_losses_keep_terms)
+    proved require kept_lone_losses
+
+    events_keep_terms = after.events.all_changes(before.events, ((name, _), _, now) => {
+      event = now else return true
+      after.accounts.get(name) is some(account) and event.keeps_to(account.layer.terms)
+    })
+
+    tx.guard_rule("a named event keeps to the retention and the cap", events_keep_terms)
+
     // These never run. They're proved of every change, apart from tests that break a rule on
     // purpose.
     if not tx.skips_proof {
       proved require if before.is_valid() { after.is_valid() }
       proved require if before.is_valid() { premiums_match }
+      proved require if before.is_valid() { events_keep_terms }
       proved require after.follows(before)
     }
   }
@@ -168,6 +187,29 @@ pub fn Desk.show_event(self, name: LayerName, event_name: EventName) -> EventRep
 
 // The first few of a layer's events, in byte order, starting after `after` if that's given.
 pub fn Desk.list_events(self, name: LayerName, after: EventName?) -> List<EventName> {
+  claim if @accounts.row(name) is none { fails Refusal.no_such_layer } else { succeeds }
+  claim if succeeds { result.size <= 10 }
+  claim if succeeds {
+    every listed in result { @events.row((name, listed)) is not none }
+  }
+
+  claim if succeeds and after is some(last_seen) {
+    every listed in result { listed > last_seen }
+  }
+
+  claim if succeeds {
+    every i in 1..result.size { result[i - 1] < result[i] }
+  }
+
+  claim if succeeds {
+    every other: EventName {
+      if @events.row((name, other)) is not none
+          and (after is not some(last_seen) or other > last_seen) {
+        result.has(other) or (result.size == 10 and other > result[9])
+      }
+    }
+  }
+
   if not @accounts.has(name) { fail Refusal.no_such_layer }
 
   var rows = @events.all().under(name)
@@ -261,6 +303,11 @@ pub fn Desk.post(
   claim if succeeds { @accounts.row(name) == result.account }
   claim if succeeds { result.event == @named_event(name, event) }
 
+  // A named event's totals go up by just that split.
+  claim if succeeds and is_new and event is not none and result.split is some(split) {
+    @totals(name, event).before(split) == (old self).totals(name, event)
+  }
+
   // No reference is paid twice.
   claim if succeeds { @entries.row((name, reference)) is not none }
   claim if not is_new { identical(self, old self) }
@@ -340,6 +387,14 @@ pub fn Desk.reverse_latest(edit self, name: LayerName, reference: Reference) -> 
     succeeds and not result.is_repeat
   }
 
+  // It takes just that split out of a named event's totals.
+  claim if succeeds
+      and not result.is_repeat
+      and @entries.row((name, reference)) is some(entry)
+      and entry.event is not none {
+    (old self).totals(name, entry.event).before(entry.split) == @totals(name, entry.event)
+  }
+
   // It takes back the entry's premium too.
   claim if (old self).is_valid() and succeeds and not result.is_repeat {
     (old @accounts).row(name) is some(was)
@@ -385,37 +440,45 @@ pub fn Desk.reverse_latest(edit self, name: LayerName, reference: Reference) -> 
 
 // Nothing calls this. Its claim is that the reversal of a loss that was just posted is never
 // refused, and that the account is then as it was: its capacity, its premium and its latest entry.
+// So are its event's totals.
 pub fn reversal_undoes_posting(
   edit desk: Desk,
   name: LayerName,
   reference: Reference,
   loss: PositiveCents,
+  event: EventName?,
 ) -> Bool {
   claim succeeds and result
 
   before = desk.accounts.get(name) else return true
   if desk.entries.has((name, reference)) { return true }
 
-  _ = desk.post(name, reference, loss)
+  totals_before = desk.totals(name, event)
+  if loss > totals_before.room() { return true }
+
+  _ = desk.post(name, reference, loss, event)
   receipt = desk.reverse_latest(name, reference)
-  receipt.account == before and desk.account(name) == before
+  receipt.account == before
+    and desk.account(name) == before
+    and desk.totals(name, event) == totals_before
 }
 
 // Nothing calls this either. It's the same rule with any number of changes in between, on this
 // layer or on others: `later` is any desk that could come after the posting. Reversing the loss
-// there leaves the account as it was before the posting, with just the same entries standing. So it
-// can't be reversed from under a later loss.
+// there leaves the account as it was before the posting, with just the same entries standing and
+// the same events. So it can't be reversed from under a later loss.
 pub fn reversal_undoes_posting_later(
   edit desk: Desk,
   edit later: Desk,
   name: LayerName,
   reference: Reference,
   loss: PositiveCents,
+  event: EventName?,
 ) -> ProofOnly<Bool> fails nothing {
   claim result
 
   spec before = desk
-  posting = desk.post(name, reference, loss) catch _ { return proof_only(true) }
+  posting = desk.post(name, reference, loss, event) catch _ { return proof_only(true) }
   spec comes_later = before.is_valid() and later.is_valid() and later.follows(desk)
   spec before_reversal = later
   reversal = later.reverse_latest(name, reference) catch _ { return proof_only(true) }
@@ -431,12 +494,13 @@ pub fn reversal_undoes_posting_later(
   proof_only(
     if comes_later {
       before.accounts.row(name) == reversal.account
+        and later.has_same_events(before, name)
         and every other: Reference { later.stands(name, other) == before.stands(name, other) }
     }
   )
 }
 
-// Nor this. Its claim is that the `panic` in `reverse_latest` can't be reached.
+// Nor this. Its claim is that neither `panic` in `reverse_latest` can be reached.
 pub fn reversal_never_panics(edit desk: Desk, name: LayerName, reference: Reference) {
   proved require desk.is_valid()
   claim never panics

@@ -39,3 +39,18 @@ test "an entry can't be charged a premium that the layer doesn't count" {
     _ = desk.entries.update(("cat", "flood"), entry => { entry.split.premium += 1 })
   }) == "a layer's premium is the sum of its entries'"
 }
+
+test "a loss without an event can't be spared its retention" {
+  expect rule_broken_by(desk => {
+    _ = desk.post("cat", "flood", 500)
+    _ = desk.entries.update(("cat", "flood"), entry => { entry.split.retained = 0 })
+  }) == "an unnamed event keeps to the retention and the cap"
+}
+
+test "an event can't bear the retention twice, or recover more than the cap" {
+  (retained, paid) = each((200, 300), (100, 301))
+  expect rule_broken_by(desk => {
+    _ = desk.load("wind", Terms { ..terms, cap: 300 })
+    desk.events.put(("wind", "ana"), Event { payments: 2, retained, paid })
+  }) == "a named event keeps to the retention and the cap"
+}

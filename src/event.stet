@@ -10,18 +10,17 @@ pub data Event {
   paid: Cents = 0,
   uncovered: Cents = 0,
   premium: Cents = 0,
-} where payments <= retained + paid + uncovered <= max_cents and premium <= paid
+}
+  where payments <= retained + paid + uncovered <= max_cents
+    and (payments > 0 or retained + paid + uncovered == 0)
+    and premium <= paid
 
 pub fn Event.loss(self) -> Cents { @retained + @paid + @uncovered }
 
 // The largest payment that the event can still take.
 pub fn Event.room(self) -> Cents { max_cents - @loss() }
 
-// Whether the event has borne the retention just once, ahead of anything else, and has recovered no
-// more than the cap.
-pub fn Event.keeps_to(self, terms: Terms) -> Bool {
-  @retained == min(@loss(), terms.retention) and (terms.cap is not some(cap) or @paid <= cap)
-}
+pub fn Event.keeps_to(self, terms: Terms) -> Bool { terms.allows(@loss(), @retained, @paid) }
 
 // The most that `layer` could still pay on this event, which is what it would pay of the largest
 // payment that the event can take.
@@ -62,11 +61,50 @@ pub fn Event.pay(edit self, edit layer: Layer, loss: PositiveCents) -> Split {
 
 // The event as it was before the payment that had this split, or none if it can't have had one.
 pub fn Event.before(self, split: Split) -> Event? {
+  claim if result is some(was) {
+    @payments == was.payments + 1
+      and @retained == was.retained + split.retained
+      and @paid == was.paid + split.paid
+      and @uncovered == was.uncovered + split.uncovered
+      and @premium == was.premium + split.premium
+  }
+
   payments = try Size.of(@payments - 1)
   retained = try Cents.of(@retained - split.retained)
   paid = try Cents.of(@paid - split.paid)
   uncovered = try Cents.of(@uncovered - split.uncovered)
   premium = try Cents.of(@premium - split.premium)
-  if payments > retained + paid + uncovered or premium > paid { return none }
+  loss = retained + paid + uncovered
+  if payments > loss or (payments == 0 and loss > 0) or premium > paid { return none }
   Event { payments, retained, paid, uncovered, premium }
+}
+
+// Nothing calls this. Its claim is that two payments in a row leave the layer and the event just as
+// one payment of their sum would, apart from the count. It starts from any layer and any event, so
+// it extends to any number of payments.
+pub fn instalments_match_their_sum(
+  layer: Layer,
+  event: Event,
+  first: PositiveCents,
+  second: PositiveCents,
+) -> Bool {
+  require first + second <= event.room()
+
+  claim result
+
+  var layer_in_parts = layer, in_parts = event
+  _ = in_parts.pay(edit layer_in_parts, first)
+  _ = in_parts.pay(edit layer_in_parts, second)
+
+  var layer_at_once = layer, at_once = event
+  _ = at_once.pay(edit layer_at_once, first + second)
+
+  layer_in_parts == layer_at_once and Event { ..in_parts, payments: at_once.payments } == at_once
+}
+
+// No payment recovers more than `can_pay`.
+pub proof fn can_pay_is_the_most(layer: Layer, event: Event, loss: PositiveCents) {
+  require loss <= event.room()
+
+  claim layer.split_of(loss, event.loss()).paid <= event.can_pay(layer)
 }

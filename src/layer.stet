@@ -17,6 +17,12 @@ pub data Terms {
   cap: PositiveCents? = none,  // The most that the layer pays for one event.
 }
 
+// Whether an event with these totals has borne the retention just once, ahead of anything else, and
+// has recovered no more than the cap.
+pub fn Terms.allows(self, loss: Cents, retained: Cents, paid: Cents) -> Bool {
+  retained == min(loss, @retention) and (@cap is not some(cap) or paid <= cap)
+}
+
 // What an event has still to bear of the retention, once its losses come to `event_loss`.
 pub fn Terms.retention_left(self, event_loss: Cents) -> Cents { max(@retention - event_loss, 0) }
 
