@@ -182,7 +182,6 @@ proof fn untouched_layer_stays_valid(before: Desk, after: Desk, name: LayerName)
       spec terms = account.layer.terms
       still_leads_to(before, after, name, account, history)
       prove every event_name: EventName { after.has_event(name, terms, event_name, history) } by {
-        prove before.has_event(name, terms, event_name, history)
         still_adds_up_to(
           before,
           after,
@@ -193,8 +192,6 @@ proof fn untouched_layer_stays_valid(before: Desk, after: Desk, name: LayerName)
           history,
         )
       }
-
-      history_makes_valid(after, name, account, found)
     }
   }
 }
@@ -257,29 +254,17 @@ proof fn posting_keeps_valid(before: Desk, after: Desk, name: LayerName, referen
   if before.is_valid()
       and before.accounts.row(name) is some(was)
       and after.accounts.row(name) is some(now) {
-    prove after.keeps_entries(before)
     other_layers_stay_valid(before, after, name, reference)
-    prove before.is_valid_at(name)
     prove every found: History {
       if before.has_history(name, was, found.references) { after.is_valid_at(name) }
     } by {
       spec history = found.references
       still_leads_to(before, after, name, was, history)
-      prove not before.stands(name, reference)
-      prove (history + [reference])[..history.size] == history
-      prove after.leads_to(name, now, history + [reference])
-      prove every other: Reference {
-        after.stands(name, other) == (history + [reference]).has(other)
-      } by {
-        prove before.stands(name, other) == history.has(other)
-        cases other == reference
-      }
 
       spec terms = was.layer.terms
       prove every event_name: EventName {
         after.has_event(name, terms, event_name, history + [reference])
       } by {
-        prove before.has_event(name, terms, event_name, history)
         still_adds_up_to(
           before,
           after,
@@ -290,8 +275,6 @@ proof fn posting_keeps_valid(before: Desk, after: Desk, name: LayerName, referen
           history,
         )
       }
-
-      prove after.has_history(name, now, history + [reference])
 
       // The new history is the old one with this entry at its end.
       history_makes_valid(after, name, now, History { references: history + [reference] })
@@ -327,7 +310,6 @@ proof fn reversing_keeps_valid(before: Desk, after: Desk, name: LayerName, refer
       spec terms = was.layer.terms
       still_leads_to(before, after, name, now, earlier)
       prove every event_name: EventName { after.has_event(name, terms, event_name, earlier) } by {
-        prove before.has_event(name, terms, event_name, history)
         still_adds_up_to(
           before,
           after,
@@ -422,8 +404,6 @@ proof fn history_decides_events(
     later.events.row((name, event_name)) == earlier.events.row((name, event_name))
   } by {
     spec was = earlier.totals(name, event_name)
-    prove earlier.has_event(name, terms, event_name, history)
-    prove later.has_event(name, terms, event_name, history)
     still_adds_up_to(earlier, later, name, terms, event_name, was, history)
     history_decides_totals(
       later,
