@@ -123,6 +123,9 @@ fn Desk.account(self, name: LayerName) -> Account {
 
 // What a payment on `event` adds to. An unnamed event has no other payments.
 fn Desk.totals(self, name: LayerName, event: EventName?) -> Event {
+  claim result
+    == if event is some(named) and @events.row((name, named)) is some(row) { row } else { Event {} }
+
   event_name = event else return Event {}
   @events.get((name, event_name)) else Event {}
 }
@@ -136,6 +139,9 @@ fn Desk.set_totals(edit self, name: LayerName, event_name: EventName, totals: Ev
 }
 
 fn Desk.named_event(self, name: LayerName, event: EventName?) -> NamedEvent? {
+  claim result?.name == event
+  claim if result is some(named) { named.totals == @totals(name, event) }
+
   NamedEvent { name: try event, totals: @totals(name, event) }
 }
 
