@@ -23,6 +23,9 @@ that, a mistyped folder gives an empty desk, which would pay the same losses aga
 no backups by itself (`stet doc BACKUPS`). Its memory limit is the machine's, or `STET_MEMORY` if
 that's set, as in `STET_MEMORY=2G`.
 
+Data from before events and caps opens as it is. Once they've been used, that older program won't
+start on it.
+
 In another bash shell, load a layer of $10 in excess of $1, with two reinstatements at 10%, and post
 two losses:
 
@@ -38,15 +41,40 @@ The second loss straddles the limit, so the last reply is:
 These four rules decide the money, and a treaty's wording may differ. The examples are in cents, on
 a layer of 1,000 in excess of 100, with two reinstatements at 10%.
 
-- **One loss may use several limits.** Most treaties cap each loss at the limit, but here a
-  loss of 5,000 recovers 3,000, which is the limit and both reinstatements.
+- **Without a cap, one event may use several limits.** A loss of 5,000 recovers 3,000, which is the
+  limit and both reinstatements. Most treaties stop each event at the limit. For that, load the
+  layer as `LOAD cat 100 1000 2 10% cap=1000`, and the same loss recovers 1,000. The rest is
+  uncovered, uses no capacity and costs no premium. A cap may be above or below the limit, and can't
+  be added or changed later.
 - **The rate is a percentage of the cover that's reinstated,** and not of the layer's premium. So
   reinstating 200 costs 20. Load a layer that has a 10% rate on line, and reinstates at 50% of its
   premium, with `5%`. All its reinstatements have that one rate, and there's no pro rata for time.
 - **Premium is due on all that's paid beyond the original limit,** even for a later loss that falls
   wholly within a reinstated limit. After a loss of 1,300, one of 600 is paid 500 and charged 50.
-- **Each posting bears the retention.** A claim of 800 recovers 700 if it's posted whole, but 600 if
-  it's posted as two instalments of 400.
+- **Each event bears the retention once.** A claim of 800 recovers 700, whether it's posted whole or
+  as two instalments of 400 on one event. But a posting that names no event is an event by itself,
+  so without the name those instalments recover 600.
+
+## What a handler should know
+Post every instalment of a claim under a new reference, and with the same `event=name`. The event's
+payments then share one retention, earliest first, and one cap. The rest is paid from the layer's
+cover as it stands when each arrives, so other events may come in between. On the layer
+`LOAD wind 500 1000 2 10% cap=1000`:
+
+| Request | The reply has |
+|-|-|
+| `POST wind p1 400 event=ana` | `retained=400 paid=0` |
+| `POST wind p2 400 event=ana` | `retained=100 paid=300` |
+| `SHOW wind event=ana` | `retention_left=0 can_pay=700` |
+| `POST wind p3 900 event=ana` | `paid=700 uncovered=200`, and `over_cap=200` |
+| `EVENTS wind` | `OK ana` |
+
+**Look for a colleague's name with `EVENTS` before you start an event.** `Ana` and `ana` are two
+events, and each bears the retention. If the reply has ten names, ask for more with `after=` and the
+last of them. An event belongs to one layer, and has nothing to do with a reference of the same name.
+
+A posting can't be moved to another event. Reverse it, after any later entries on the layer, and post
+it under a new reference. A reversal puts its event back as it was.
 
 ## The protocol
 A request is one line of words, and gets one line in reply.
@@ -54,20 +82,25 @@ A request is one line of words, and gets one line in reply.
 | Request | Who may send it | What it does |
 |-|-|-|
 | `LOGIN role token` | anyone, as the first line | Signs in as `underwriter`, `handler` or `broker` |
-| `LOAD layer retention limit reinstatements rate%` | underwriter | Adds a layer |
-| `POST layer reference loss` | handler | Posts a paid loss, under a reference of your choice |
+| `LOAD layer retention limit reinstatements rate% [cap=amount]` | underwriter | Adds a layer. The cap is the most that it pays for one event |
+| `POST layer reference loss [event=name]` | handler | Posts a paid loss, under a reference of your choice, as a payment on that event |
 | `REVERSE layer reference` | handler | Reverses that entry, if it's the layer's latest |
 | `SHOW layer` | every role | Gives the layer's cover |
+| `SHOW layer event=name` | every role | Gives the event's totals |
+| `EVENTS layer [after=name]` | every role | Gives the first ten events that have a standing payment, in byte order, or the first ten after that name, which needn't exist |
 
-- Amounts are whole cents, up to 10^15. A limit or a loss is at least 1.
+- A word in brackets may be left out. A payment is *standing* until it's reversed.
+- Amounts are whole cents, up to 10^15, and so is an event's total loss. A limit, a cap or a loss is
+  at least 1.
 - A layer has up to 1,000 reinstatements. Its rate is from `0%` to `100%`, with up to four decimals.
-- A layer's name or a reference is 1 to 64 ASCII letters, digits or `-_./`, and begins with a letter
-  or a digit.
+- A reference, or the name of a layer or an event, is 1 to 64 ASCII letters, digits or `-_./`, and
+  begins with a letter or a digit.
 
 A reply begins with `OK`, `ALREADY` or `ERR`. `OK` means that the change is on disk, though it can
 still be lost [if the journal is damaged](#if-the-journal-is-damaged). `ALREADY` means that the same
-request was carried out earlier, and nothing has changed this time. So after no reply, or
-`ERR outcome_unknown`, just send the request again. Any other `ERR` changes nothing.
+request, with the same event or cap if any, was carried out earlier, and nothing has changed this
+time. So after no reply, or `ERR outcome_unknown`, just send the request again. Any other `ERR`
+changes nothing.
 `ERR not_saved` means that the server can't take the request for now, as when its disk is full, and
 says nothing about an earlier try. src/refusal.stet lists the reasons for refusing a request.
 
@@ -75,10 +108,14 @@ The replies to `POST` and `REVERSE` give that entry's split:
 
 | Field | Meaning |
 |-|-|
-| `retained`, `paid`, `uncovered` | What the insurer keeps, what the layer pays, and what it had no capacity for |
+| `retained`, `paid`, `uncovered` | What the insurer keeps, what the layer pays, and what's over the cap or it had no capacity for |
 | `within_limit`, `past_limit` | `paid`, divided at the point where the limit in force ran out |
 | `reinstated` | The part of `paid` that came from reinstated limits and not the original one |
 | `premium` | The reinstatement premium on that part |
+| `over_cap` | Only on a capped layer: the part of `uncovered` that lies beyond the retention plus the cap, whatever capacity was left |
+
+For a payment on a named event, `event`, `event_loss` and `event_paid` come next. They're its name
+and its totals as they now stand, even in an `ALREADY`.
 
 They end with the layer's cover as it now stands, as do the replies to `LOAD` and `SHOW`:
 
@@ -87,7 +124,17 @@ They end with the layer's cover as it now stands, as do the replies to `LOAD` an
 | `limit_left`, `reinstatements_left` | What's left of the limit in force, and how often it can be restored |
 | `capacity` | All that the layer can still pay |
 | `total_premium` | The premium on all of its entries that haven't been reversed |
+| `cap` | The most that it pays for one event, if it has a cap |
 | `latest` | The entry that can be reversed, if there is one |
+
+`SHOW layer event=name` gives these, or `ERR no_such_event` if the event has no standing payment:
+
+| Field | Meaning |
+|-|-|
+| `payments` | How many standing payments it has |
+| `loss`, `retained`, `paid`, `uncovered`, `premium` | Their totals |
+| `retention_left` | What the event has still to bear of the retention |
+| `can_pay` | The most that the layer could still pay on it, given its capacity, its cap and the limit on an event's total loss |
 
 ## If the journal is damaged
 The desk keeps one copy of each change, in a journal in its data folder. After a crash, damage
@@ -112,27 +159,35 @@ backup.
 ## How far it's checked
 **Proved** of a layer's arithmetic:
 - Recoveries on a layer never exceed its limit times one plus its reinstatements.
-- The retained, paid and uncovered parts of a loss add up to the loss. The retention comes first,
-  and nothing is uncovered until the layer has paid its limit and every reinstatement.
+- The retained, paid and uncovered parts of a loss add up to the loss. What's left of its event's
+  retention comes first. What takes the event beyond the retention plus the cap is uncovered, and
+  nothing else is until the layer has paid its limit and every reinstatement.
+- Two payments in a row on one event come to the same retained, paid, uncovered and premium as one
+  payment of their sum. That holds from any state, so it extends to any number of them.
+- No payment recovers more than its event's `can_pay`, and the largest that it can take recovers
+  just that.
 - No premium is due until the original limit is used up. A loss's premium is within a cent of the
   rate times its reinstated part, and a layer's total is right to the nearest cent.
 
 **Proved** of what each request does to the desk:
-- A new loss on a loaded layer is given that split, and becomes the layer's latest entry. A
-  reference is paid at most once on a layer, and a repeat gets the first split again, unless it was
-  reversed.
-- The latest entry can always be reversed, and no other can. That leaves the layer's capacity and
-  premium as they were before the posting, with the same entries standing, whatever was done in
-  between on that layer or on others. A reversal never panics.
-- A new layer starts with all of its cover, and `SHOW` gives a layer as it stands.
-- A request leaves other layers and entries alone, and one that's repeated or refused changes
+- A new loss on a loaded layer is given that split, and becomes the layer's latest entry, unless
+  its event's total loss would be over 10^15. A reference is paid at most once on a layer, and a
+  repeat with the same amount and event gets the first split again, unless it was reversed.
+- The latest entry can always be reversed, and no other can. That leaves the layer's capacity,
+  premium and events as they were before the posting, with the same entries standing, whatever was
+  done in between on that layer or on others. A reversal never panics.
+- A new layer starts with all of its cover, and `SHOW` gives a layer or an event as it stands.
+- `EVENTS` gives the layer's first ten events in order, or the first ten after a name, and skips none.
+- A request leaves other layers, entries and events alone, and one that's repeated or refused changes
   nothing.
 
 **Proved** of every change that's saved, including any that's added later:
 - A layer is never removed or given other terms, and an entry only changes by being reversed.
 - A layer's recoveries and its premium are the sums over its entries that haven't been reversed.
+- An event, named or not, bears the retention once at most, and never recovers more than the cap.
+- A named event's totals are the sums over its standing payments, and it's only kept while it has one.
 
-Those rules are also checked on every change, which isn't saved if it breaks one.
+All but the last of those are also checked on every change, which isn't saved if it breaks one.
 
 **Proved** of a connection:
 - A `LOAD` is only carried out once an underwriter's token has been accepted on it, and a `POST` or
@@ -145,15 +200,17 @@ the library's comparison of two lists of tokens on trust.
 
 **Where the proofs stop.** They take the library's store, mailbox, line reader and token check on
 trust. Those about a connection follow a request into the mailbox, and from the owner to the desk,
-but the one line that joins the mailbox to the owner is only tested. Those about reversals and the
-sum of the premiums hold for a desk that started empty and was only changed by this program, since
-data isn't audited as it's read at startup. They don't say that a change gets saved, and a full disk
-or memory can still refuse it.
+but the one line that joins the mailbox to the owner is only tested. Those about reversals, named
+events and the sum of the premiums hold for a desk that started empty and was only changed by this
+program, since data isn't audited as it's read at startup. They don't say that a change gets saved,
+and a full disk or memory can still refuse it.
 
 **Only tested:**
 - Reading a line's words and numbers, and writing the replies. The tests compare replies with a
   plain model that pays a cent at a time.
 - That concurrent requests fit one order.
+- That data from before events and caps opens, and gives the replies that it did. test/old-desk/ has
+  a journal from then.
 - That a confirmed `LOAD`, `POST` or `REVERSE` survives a crash, a power loss, a full disk or a
   failed sync, and that `ERR not_saved` changes nothing.
 - What happens when the journal is damaged, and that sending requests again restores a lost end.
@@ -163,5 +220,5 @@ or memory can still refuse it.
   with 2, shows none of them and leaves the data alone.
 - That refusals for lack of memory are logged once a minute at most. slow/retries.sh waits out a
   real minute, and is run by hand.
-- That `SHOW`, `REVERSE` and a repeated `POST` still work when memory is nearly full, even with
-  as many connections as the server admits.
+- That `SHOW`, `EVENTS`, `REVERSE` and a repeated `POST` still work when memory is nearly full, even
+  with as many connections as the server admits.

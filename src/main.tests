@@ -104,6 +104,25 @@ test "the examples that README.md gives an underwriter are right" {
     for part in ["first", "second"] {
       expect ask("POST parts {part} 400").starts_with("OK retained=100 paid=300 ")
     }
+
+    _ = ask("POST parts third 400 event=ana")
+    expect ask("POST parts fourth 400 event=ana").contains(" event_paid=700 ")
+
+    _ = ask("LOAD capped 100 1000 2 10% cap=1000")
+    expect ask("POST capped quake 5000").starts_with("OK retained=100 paid=1000 uncovered=3900 ")
+  })
+}
+
+test "the example that README.md gives a handler is right" {
+  with_server(() => {
+    _ = ask("LOAD wind 500 1000 2 10% cap=1000")
+    expect ask("POST wind p1 400 event=ana").contains(" retained=400 paid=0 ")
+    expect ask("POST wind p2 400 event=ana").contains(" retained=100 paid=300 ")
+    expect ask("SHOW wind event=ana").ends_with(" retention_left=0 can_pay=700")
+
+    capped = ask("POST wind p3 900 event=ana")
+    expect capped.contains(" paid=700 uncovered=200 ") and capped.contains(" over_cap=200 ")
+    expect ask("EVENTS wind") == "OK ana"
   })
 }
 
