@@ -4,6 +4,10 @@
 - Should `can_pay` allow for the limit of 10^15 on an event's total loss? It does, since a payment
   past that is refused, so the layer couldn't pay on it. That only shows where the layer's capacity,
   and its cap if it has one, are more than the event has room for.
+- Is damage to the journal's last record "the end" in rule 6, if the store's mark after it is
+  intact? The store says no, and the desk exits with 4. The `flood` of README.md's first example
+  used to get no mark, by the luck of where it ended. It gets one now that the saved layout is
+  larger.
 
 ## Rules that must always hold
 1. Recoveries on a layer never exceed its limit times one plus its number of reinstatements.
@@ -39,10 +43,12 @@
 - Once all of an event's payments are reversed, its name can be used again, and it starts afresh.
 - A `POST` under a reference that's in use never gets `ERR event_too_large`, since it isn't new.
 - A line with a word too many gets `ERR wrong_arguments`, whatever else is wrong with its arguments.
-- A layer can't be amended or removed. One that was loaded wrongly has to be loaded under a new name.
+- A layer can't be amended or removed. One that was loaded wrongly has to be loaded under a new
+  name.
 - Commands, names, references and events are case-sensitive.
 - The connection is closed after a failed sign-in, an unknown command, an empty line or a line of
-  over 1,024 bytes. It's also closed after 30 seconds of silence before sign-in, or 30 minutes after.
+  over 1,024 bytes. It's also closed after 30 seconds of silence before sign-in, or 30 minutes
+  after.
 - A line has 30 seconds to arrive once it has begun. One that has no newline when its connection
   ends isn't carried out.
 - A client that reads none of its replies for a minute is disconnected, once they back up.

@@ -71,10 +71,11 @@ cover as it stands when each arrives, so other events may come in between. On th
 
 **Look for a colleague's name with `EVENTS` before you start an event.** `Ana` and `ana` are two
 events, and each bears the retention. If the reply has ten names, ask for more with `after=` and the
-last of them. An event belongs to one layer, and has nothing to do with a reference of the same name.
+last of them. An event belongs to one layer, and has nothing to do with a reference of the same
+name.
 
-A posting can't be moved to another event. Reverse it, after any later entries on the layer, and post
-it under a new reference. A reversal puts its event back as it was.
+A posting can't be moved to another event. Reverse it, after any later entries on the layer, and
+post it under a new reference. A reversal puts its event back as it was.
 
 ## The protocol
 A request is one line of words, and gets one line in reply.
@@ -177,15 +178,17 @@ backup.
   premium and events as they were before the posting, with the same entries standing, whatever was
   done in between on that layer or on others. A reversal never panics.
 - A new layer starts with all of its cover, and `SHOW` gives a layer or an event as it stands.
-- `EVENTS` gives the layer's first ten events in order, or the first ten after a name, and skips none.
-- A request leaves other layers, entries and events alone, and one that's repeated or refused changes
-  nothing.
+- `EVENTS` gives the layer's first ten events in order, or the first ten after a name, and skips
+  none.
+- A request leaves other layers, entries and events alone, and one that's repeated or refused
+  changes nothing.
 
 **Proved** of every change that's saved, including any that's added later:
 - A layer is never removed or given other terms, and an entry only changes by being reversed.
 - A layer's recoveries and its premium are the sums over its entries that haven't been reversed.
 - An event, named or not, bears the retention once at most, and never recovers more than the cap.
-- A named event's totals are the sums over its standing payments, and it's only kept while it has one.
+- A named event's totals are the sums over its standing payments, and it's only kept while it has
+  one.
 
 All but the last of those are also checked on every change, which isn't saved if it breaks one.
 
