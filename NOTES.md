@@ -1,13 +1,11 @@
 # Notes
 
 ## Open questions
-- Should `can_pay` allow for the limit of 10^15 on an event's total loss? It does, since a payment
-  past that is refused, so the layer couldn't pay on it. That only shows where the layer's capacity,
-  and its cap if it has one, are more than the event has room for.
-- Is damage to the journal's last record "the end" in rule 6, if the store's mark after it is
-  intact? The store says no, and the desk exits with 4. The `flood` of README.md's first example
-  used to get no mark, by the luck of where it ended. It gets one now that the saved layout is
-  larger.
+- Should an older entry that paid nothing be reversible if it bore part of its event's retention,
+  and the event has since gone past the retention? The ticket says so, but the later splits can't
+  change, so the event would keep a recovery, or an uncovered part, without having borne its whole
+  retention. That breaks rules 2 and 11, so it gets `ERR not_latest` until the payments past the
+  retention are reversed. On a retention of 500, that's the first of two payments of 400.
 
 ## Rules that must always hold
 1. Recoveries on a layer never exceed its limit times one plus its number of reinstatements.
@@ -17,11 +15,13 @@
    loss beyond the retention plus the cap. So without a cap, one event may use several limits.
 3. Premium is never charged on any part paid from the original limit. It's due on all that's paid
    beyond that limit, and the rate is a percentage of that reinstated cover.
-4. Reversing the latest entry restores capacity, premium and its event to what they were before it.
+4. Reversing the latest entry restores capacity and premium to what they were before it. It restores
+   its event too, less any payments that have been reversed since.
 5. Handlers who post at the same time see results that fit one order of their requests.
 6. A loss that's sent again is never paid twice. One that the desk has confirmed is never forgotten,
    unless the disk loses or damages it. If the end of the journal is damaged, the desk sets that
-   part aside, logs it and starts.
+   part aside, logs it and starts. A last record whose mark is intact isn't the end, so damage to it
+   makes the desk exit with 4.
 7. Only an underwriter loads a layer, and only a claims handler posts or reverses a loss.
 8. A running desk has no token under 16 bytes, and no token that signs in to two roles. It exits
    with 2 rather than start with one.
@@ -29,6 +29,9 @@
 10. An event bears the retention once at most, and never recovers more than the cap.
 11. With no other entry between them, an event's payments come to the same retained, paid, uncovered
     and premium as one payment of their sum.
+12. Reversing an older entry leaves capacity, total premium and every other entry's split as they
+    were.
+13. A reversed entry never comes back, as the latest or in its event's totals.
 
 ## Other rules
 - A role covers every layer. So any handler can reverse a colleague's entry, and a broker sees any
@@ -37,7 +40,10 @@
 - A layer's total premium is rounded to the nearest cent, with halves up. A loss is charged the rise
   in that total, so equal losses can differ by a cent.
 - A loss that's wholly retained or uncovered is still an entry, and becomes the latest.
-- After a reversal, the entry before it is the latest, and can be reversed too.
+- When the latest entry is reversed, the newest one that still stands becomes the latest.
+- An older entry can be reversed if it paid nothing, apart from the open question above.
+- A split's `over_cap` is as of its posting. It isn't lowered when an older, uncovered payment on
+  its event is reversed.
 - A reversed reference can't be used again on that layer, so a correction needs a new one. A
   `POST` under it gets `ERR reversed`, whatever its amount or event.
 - Once all of an event's payments are reversed, its name can be used again, and it starts afresh.
