@@ -13,11 +13,11 @@ const min_token_size = 16
 pub type Role = underwriter | handler | broker
 
 pub table may_send(role: Role, request: Request) -> Bool {
-  _            | :show(_)                                => true
-  _            | :show_event(_, _) or :list_events(_, _) => true
-  :underwriter | :load(_, _)                             => true
-  :handler     | :post(_, _, _, _) or :reverse_latest(_, _) => true
-  _            | _                                       => false
+  _            | :show(_)                                  => true
+  _            | :show_event(_, _) or :list_events(_, _)   => true
+  :underwriter | :load(_, _)                               => true
+  :handler     | :post(_, _, _, _) or :reverse_entry(_, _) => true
+  _            | _                                         => false
 }
 
 pub type Tokens { underwriters: config.Tokens, handlers: config.Tokens, brokers: config.Tokens }

@@ -363,7 +363,7 @@ pub fn Desk.post(
 }
 
 // The handler names the entry, so that they can't reverse one that a colleague has just posted.
-pub fn Desk.reverse_latest(edit self, name: LayerName, reference: Reference) -> Receipt {
+pub fn Desk.reverse_entry(edit self, name: LayerName, reference: Reference) -> Receipt {
   // Only the latest entry is reversed. That takes back what it paid, and makes the one before it
   // the latest. A repeat gives the same split, and changes nothing.
   claim match ((old @accounts).row(name), (old @entries).row((name, reference))) {
@@ -463,7 +463,7 @@ pub fn reversal_undoes_posting(
   if loss > totals_before.room() { return true }
 
   _ = desk.post(name, reference, loss, event)
-  receipt = desk.reverse_latest(name, reference)
+  receipt = desk.reverse_entry(name, reference)
   receipt.account == before
     and desk.account(name) == before
     and desk.totals(name, event) == totals_before
@@ -487,7 +487,7 @@ pub fn reversal_undoes_posting_later(
   posting = desk.post(name, reference, loss, event) catch _ { return proof_only(true) }
   spec comes_later = before.is_valid() and later.is_valid() and later.follows(desk)
   spec before_reversal = later
-  reversal = later.reverse_latest(name, reference) catch _ { return proof_only(true) }
+  reversal = later.reverse_entry(name, reference) catch _ { return proof_only(true) }
   if posting.is_repeat or reversal.is_repeat { return proof_only(true) }
 
   proof {
@@ -506,10 +506,10 @@ pub fn reversal_undoes_posting_later(
   )
 }
 
-// Nor this. Its claim is that neither `panic` in `reverse_latest` can be reached.
+// Nor this. Its claim is that neither `panic` in `reverse_entry` can be reached.
 pub fn reversal_never_panics(edit desk: Desk, name: LayerName, reference: Reference) {
   proved require desk.is_valid()
   claim never panics
 
-  _ = desk.reverse_latest(name, reference)
+  _ = desk.reverse_entry(name, reference)
 }

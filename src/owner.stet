@@ -15,7 +15,7 @@ pub type Request =
   | list_events(name: LayerName, after: EventName?)
   | load(name: LayerName, terms: Terms)
   | post(name: LayerName, reference: Reference, loss: PositiveCents, event: EventName?)
-  | reverse_latest(name: LayerName, reference: Reference)
+  | reverse_entry(name: LayerName, reference: Reference)
 
 pub type Reply =
   | done(Receipt)
@@ -94,9 +94,7 @@ fn carry_out(request: Request) -> Reply {
     request == :post(name, reference, loss, event)
   }
 
-  claim before Desk.reverse_latest(_, name, reference) {
-    request == :reverse_latest(name, reference)
-  }
+  claim before Desk.reverse_entry(_, name, reference) { request == :reverse_entry(name, reference) }
 
   match request {
     :show(name) => :done(database.state().show(name))
@@ -105,7 +103,7 @@ fn carry_out(request: Request) -> Reply {
     :load(name, terms) => :done(add(state => state.load(name, terms)))
     :post(name, reference, loss, event) =>
       :done(add(state => state.post(name, reference, loss, event)))
-    :reverse_latest(name, reference) => :done(save(state => state.reverse_latest(name, reference)))
+    :reverse_entry(name, reference) => :done(save(state => state.reverse_entry(name, reference)))
   }
 }
 

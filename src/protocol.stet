@@ -47,7 +47,7 @@ pub fn parse(line: [u8]) -> Request {
         event.map(word => parse_event(word)),
       )
     }
-    ["REVERSE", name, reference] => :reverse_latest(parse_name(name), parse_reference(reference))
+    ["REVERSE", name, reference] => :reverse_entry(parse_name(name), parse_reference(reference))
     ["LOAD" | "SHOW" | "EVENTS" | "POST" | "REVERSE", ..] => fail Refusal.wrong_arguments
     else => fail Refusal.unknown_command
   }

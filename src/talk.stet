@@ -56,7 +56,7 @@ fn respond(role: Role, line: [u8]) -> Reply {
     match asked {
       :show(_) | :show_event(_, _) | :list_events(_, _) => true
       :load(_, _) => role is :underwriter
-      :post(_, _, _, _) | :reverse_latest(_, _) => role is :handler
+      :post(_, _, _, _) | :reverse_entry(_, _) => role is :handler
     }
   }
 
