@@ -19,7 +19,7 @@ data Entry {
   layer: LayerName,
   loss: PositiveCents,
   split: Split,
-  previous: Reference?,  // The account's `latest` before this loss.
+  previous: Reference?,  // The account's `latest` before this loss. It may be reversed by now.
   is_reversed: Bool = false,
   event: EventName? = none,  // Without one, the loss is an event by itself.
 }
@@ -143,6 +143,19 @@ fn Desk.named_event(self, name: LayerName, event: EventName?) -> NamedEvent? {
   claim if result is some(named) { named.totals == @totals(name, event) }
 
   NamedEvent { name: try event, totals: @totals(name, event) }
+}
+
+// The entry `from` if it hasn't been reversed, or else the newest one before it that hasn't. Later
+// entries link to the one that's found, so no reversed entry is passed twice.
+fn Desk.newest_standing(self, name: LayerName, from: Reference?) -> Reference? {
+  var candidate = from
+  while candidate is some(reference) {
+    entry = @entries.get((name, reference)) else panic("an entry is never removed")
+    if not entry.is_reversed { break }
+    candidate = entry.previous
+  }
+
+  candidate
 }
 
 pub fn Desk.layer_count(self) -> Size { @accounts.size() }
@@ -362,7 +375,7 @@ pub fn Desk.post(
   Receipt { account, split, event: @named_event(name, event) }
 }
 
-// The handler names the entry, so that they can't reverse one that a colleague has just posted.
+// Reverses the layer's latest entry, or an older one that no later split depends on.
 pub fn Desk.reverse_entry(edit self, name: LayerName, reference: Reference) -> Receipt {
   // Only the latest entry is reversed. That takes back what it paid, and makes the one before it
   // the latest. A repeat gives the same split, and changes nothing.
@@ -425,19 +438,23 @@ pub fn Desk.reverse_entry(edit self, name: LayerName, reference: Reference) -> R
     return Receipt { account, split: entry.split, event, is_repeat: true }
   }
 
-  if account.latest != reference { fail Refusal.not_latest }
+  is_latest = account.latest == reference
+  if not is_latest and entry.split.paid > 0 { fail Refusal.not_latest }
   if entry.layer != name or entry.split.paid > account.layer.recovered {
-    panic("the layer didn't pay its own latest entry")
+    panic("the layer didn't pay its own entry")
   }
 
   if entry.event is some(event_name) {
     totals = @totals(name, event_name).before(entry.split)
       else panic("an event's totals count each of its payments")
+
+    // Later payments may have gone past the retention only because this one bore some of it.
+    if not is_latest and not totals.keeps_to(account.layer.terms) { fail Refusal.not_latest }
     @set_totals(name, event_name, totals)
   }
 
   account.layer.take_back(entry.split)
-  account.latest = entry.previous
+  if is_latest { account.latest = @newest_standing(name, entry.previous) }
   @entries.put((name, reference), Entry { ..entry, is_reversed: true })
   @accounts.put(name, account)
   proof reversing_keeps_valid(before, self, name, reference)

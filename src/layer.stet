@@ -165,7 +165,7 @@ pub fn Layer.before(self, split: Split) -> Layer? {
   Layer { terms: @terms, recovered: @recovered - split.paid }
 }
 
-// Takes back the latest loss that the layer paid.
+// Takes back the latest loss that the layer paid, or one that it paid nothing on.
 pub fn Layer.take_back(edit self, split: Split) {
   require split.paid <= @recovered
 

@@ -374,6 +374,97 @@ test "events are listed in byte order, and only for their own layer" {
   })
 }
 
+// ## Reversing an older entry
+
+test "an entry stays while its event has gone past the retention that it helped to bear" {
+  with_server(() => {
+    _ = ask("LOAD wind 500 1000 0 0%")
+
+    // The second payment recovers 300, or is uncovered for 300 if the layer is used up.
+    if each(false, true) { _ = ask("POST wind quake 1500") }
+    _ = ask("POST wind p1 400 event=ana")
+    _ = ask("POST wind p2 400 event=ana")
+    _ = ask("POST wind other 1")
+    before = (ask("SHOW wind"), ask("SHOW wind event=ana"))
+    expect ask("REVERSE wind p1") == "ERR not_latest"
+    expect (ask("SHOW wind"), ask("SHOW wind event=ana")) == before
+
+    for reference in ["other", "p2"] { expect ask("REVERSE wind {reference}").starts_with("OK ") }
+    _ = ask("POST wind another 1")
+    expect ask("REVERSE wind p1").starts_with("OK retained=400 ")
+  })
+}
+
+test "an event that has only just reached its retention can lose any payment" {
+  with_server(() => {
+    _ = ask("LOAD wind 500 1000 0 0%")
+    _ = ask("POST wind p1 400 event=ana")
+    _ = ask("POST wind p2 100 event=ana")
+    expect ask("REVERSE wind p1").contains(" event=ana event_loss=100 event_paid=0 ")
+    expect ask("POST wind p3 401 event=ana").starts_with("OK retained=400 paid=1 ")
+    expect ask("REVERSE wind p2") == "ERR not_latest"
+  })
+}
+
+test "an older payment that was over the cap can be reversed, and the event recovers no more" {
+  with_server(() => {
+    _ = ask("LOAD wind 500 1000 2 10% cap=1000")
+    _ = ask("POST wind p1 1500 event=ana")
+    _ = ask("POST wind p2 300 event=ana")
+    _ = ask("POST wind p3 200 event=ana")
+    expect ask("REVERSE wind p2").contains(" over_cap=300 event=ana event_loss=1700 ")
+    expect ask("POST wind p4 100 event=ana").starts_with("OK retained=0 paid=0 uncovered=100 ")
+  })
+}
+
+test "a later split keeps its over_cap when an uncovered payment before it is reversed" {
+  with_server(() => {
+    _ = ask("LOAD wind 0 100 0 0% cap=1000")
+    _ = ask("POST wind p1 100 event=ana")
+    _ = ask("POST wind p2 900 event=ana")
+    expect ask("POST wind p3 50 event=ana").contains(" over_cap=50 event=ana event_loss=1050 ")
+    expect ask("REVERSE wind p2").starts_with("OK retained=0 paid=0 uncovered=900 ")
+    expect ask("POST wind p3 50 event=ana").contains(" over_cap=50 event=ana event_loss=150 ")
+  })
+}
+
+test "the latest passes over every reversed entry, in whichever order they were reversed" {
+  with_server(() => {
+    load_cat()
+    if each(false, true) { _ = ask("POST cat storm 800") }
+    before = ask("SHOW cat")
+    for reference in ["a", "b", "c"] { _ = ask("POST cat {reference} 30 event=ana") }
+    _ = ask("POST cat flood 600")
+    for reference in each("a b c", "c b a", "a c b").words() {
+      expect ask("REVERSE cat {reference}").ends_with(" latest=flood")
+    }
+
+    expect ask("REVERSE cat flood").starts_with("OK ")
+    expect ask("SHOW cat") == before
+    expect ask("EVENTS cat") == "OK"
+  })
+}
+
+// A loss that the model's retention can take in full.
+type SmallLoss = Int where 1 <= it <= 3
+
+// Generated steps seldom reverse an older entry. These losses are small, so that many pay nothing.
+test "postings and reversals in any order get the replies that the model gives" (
+  terms: model.Terms,
+  postings: [(SmallLoss, model.EventName?, model.Claim); 5],
+) {
+  var steps: List<Step> = [:load(:cat, model.Terms { ..terms, limit: min(terms.limit, 2) })]
+  for i, (loss, event, mistake) in postings {
+    steps += [Step.post(:cat, model.Claim.all[i], loss, event), Step.undo(:cat, mistake)]
+  }
+
+  for reference in model.Claim.all + model.Claim.all.reversed() {
+    steps += [Step.undo(:cat, reference), Step.show_event(:cat, :ana)]
+  }
+
+  expect_model_replies(steps + [Step.list_events(:cat, none)])
+}
+
 // ## A desk from before events and caps
 
 // The journal that the program of that time wrote for `LOAD cat 100 1000 2 10%`,
@@ -400,7 +491,7 @@ test "old entries are repeated and reversed as they were" {
   })
 }
 
-test "an old desk takes capped layers and events" {
+test "an old desk takes capped layers and events, and reverses older entries" {
   with_server(() => {
     start_old_desk()
     instalments_bear_one_retention()
@@ -410,6 +501,11 @@ test "an old desk takes capped layers and events" {
     capacity_runs_out_below_the_cap()
     an_old_layer_takes_events()
     refusals_change_nothing()
+    an_older_entry_that_paid_nothing_is_reversed()
+    it_stays_reversed_after_a_kill()
+    it_leaves_its_events_totals()
+    an_event_goes_with_its_last_payment()
+    an_older_uncovered_entry_is_reversed()
   })
 }
 
@@ -512,6 +608,67 @@ fn refusals_change_nothing() {
   expect ask("LOAD hail 0 100 0 0% cap=0") == "ERR bad_amount"
   expect ask_as_broker("EVENTS hail") == "ERR no_such_layer"
   expect ask_as_broker("SHOW cat") == before
+}
+
+const b_reversed =
+  "retained=300 paid=0 uncovered=0 within_limit=0 past_limit=0 reinstated=0 premium=0"
+    + " limit_left=800 reinstatements_left=0 capacity=800 total_premium=20 latest=c"
+
+fn an_older_entry_that_paid_nothing_is_reversed() {
+  _ = ask("LOAD fire 500 1000 1 10%")
+  for posting in ["a 900", "b 300", "c 1300"] { _ = ask("POST fire {posting}") }
+  expect ask_as_broker("REVERSE fire b") == "ERR not_allowed"
+  expect ask("REVERSE fire b") == "OK {b_reversed}"
+  expect ask("REVERSE fire a") == "ERR not_latest"
+}
+
+fn it_stays_reversed_after_a_kill() {
+  kill()
+  start([])
+  expect ask("REVERSE fire b") == "ALREADY {b_reversed}"
+  expect ask("POST fire b 300") == "ERR reversed"
+  expect ask("REVERSE fire c")
+    == "OK retained=500 paid=800 uncovered=0"
+      + " within_limit=600 past_limit=200 reinstated=200 premium=20"
+      + " limit_left=600 reinstatements_left=1 capacity=1600 total_premium=0 latest=a"
+}
+
+fn it_leaves_its_events_totals() {
+  for posting in ["d 200 event=mill", "e 100 event=mill", "f 700 event=dock"] {
+    _ = ask("POST fire {posting}")
+  }
+
+  expect ask("REVERSE fire d")
+    == "OK retained=200 paid=0 uncovered=0 within_limit=0 past_limit=0 reinstated=0 premium=0"
+      + " event=mill event_loss=100 event_paid=0"
+      + " limit_left=400 reinstatements_left=1 capacity=1400 total_premium=0 latest=f"
+  expect ask_as_broker("SHOW fire event=mill")
+    == "OK payments=1 loss=100 retained=100 paid=0 uncovered=0 premium=0"
+      + " retention_left=400 can_pay=1400"
+  expect ask("POST fire g 450 event=mill").starts_with("OK retained=400 paid=50 ")
+}
+
+fn an_event_goes_with_its_last_payment() {
+  for posting in ["h 50 event=dokc", "i 500", "j 501"] { _ = ask("POST fire {posting}") }
+  for reference in ["h", "i"] {
+    reply = ask("REVERSE fire {reference}")
+    expect reply.starts_with("OK ") and reply.ends_with(" capacity=1349 total_premium=0 latest=j")
+  }
+
+  expect ask_as_broker("EVENTS fire") == "OK dock mill"
+  expect ask_as_broker("SHOW fire event=dokc") == "ERR no_such_event"
+  expect ask("REVERSE fire j")
+    == "OK retained=500 paid=1 uncovered=0 within_limit=1 past_limit=0 reinstated=0 premium=0"
+      + " limit_left=350 reinstatements_left=1 capacity=1350 total_premium=0 latest=g"
+}
+
+fn an_older_uncovered_entry_is_reversed() {
+  for posting in ["p7 250 event=ana", "q3 800"] { _ = ask("POST wind {posting}") }
+  expect ask("REVERSE wind p7")
+    == "OK retained=0 paid=0 uncovered=250 within_limit=0 past_limit=0 reinstated=0 premium=0"
+      + " over_cap=0 event=ana event_loss=1200 event_paid=700"
+      + " limit_left=0 reinstatements_left=0 capacity=0 total_premium=200 cap=1000 latest=q3"
+  expect ask("REVERSE wind p6") == "ERR not_latest"
 }
 
 // ## Signing in

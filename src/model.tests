@@ -40,7 +40,6 @@ data Cover {
   limit_left: Int,
   reinstatements_left: Int,
   premium_hundredths: Int = 0,  // In hundredths of a cent, so it's exact.
-  latest: Claim? = none,
 }
 
 fn Cover.premium(self) -> Int { (@premium_hundredths + 50) / 100 }
@@ -53,11 +52,18 @@ data Posting {
   uncovered: Int,
   premium: Int,
   split: Text,
-  cover_before: Cover,
   is_reversed: Bool = false,
 }
 
+fn Posting.money(self) -> [Int; 4] { [@retained, @paid, @uncovered, @premium] }
+
+// `postings` is in the order that they were made.
 data Layer { terms: Terms, cover: Cover, postings: Map<Claim, Posting> = Map() }
+
+fn Layer.new(terms: Terms) -> Layer {
+  cover = Cover { limit_left: terms.limit, reinstatements_left: terms.reinstatements }
+  Layer { terms, cover }
+}
 
 pub data Model { layers: Map<Name, Layer> = Map() }
 
@@ -86,11 +92,16 @@ fn Model.load(edit self, name: Name, terms: Terms) -> Text {
     return if layer.terms == terms { "ALREADY {layer.describe()}" } else { "ERR layer_exists" }
   }
 
-  cover = Cover { limit_left: terms.limit, reinstatements_left: terms.reinstatements }
-  layer = Layer { terms, cover }
+  layer = Layer(terms)
   @layers[name] = layer
   "OK {layer.describe()}"
 }
+
+fn Layer.standing(self) -> List<Claim> {
+  @postings.keys().filter(reference => not @postings[reference].is_reversed)
+}
+
+fn Layer.latest(self) -> Claim? { @standing().last() }
 
 // The standing payments on an event. The model keeps no totals, and adds these up each time.
 fn Layer.payments_on(self, event: EventName?) -> List<Posting> {
@@ -130,22 +141,12 @@ fn Layer.post(edit self, reference: Claim, loss: Int, event: EventName?) -> Text
   }
 
   @cover.premium_hundredths += reinstated * @terms.percent
-  @cover.latest = reference
   premium = @cover.premium() - cover_before.premium()
   split = "retained={retained} paid={within + past} uncovered={uncovered}"
     + " within_limit={within} past_limit={past}"
     + " reinstated={reinstated} premium={premium}"
     + field("over_cap", @terms.cap.map(_ => over_cap))
-  posting = Posting {
-    loss,
-    event,
-    retained,
-    paid: within + past,
-    uncovered,
-    premium,
-    split,
-    cover_before,
-  }
+  posting = Posting { loss, event, retained, paid: within + past, uncovered, premium, split }
 
   @postings[reference] = posting
   "OK {@receipt(posting)}"
@@ -154,9 +155,17 @@ fn Layer.post(edit self, reference: Claim, loss: Int, event: EventName?) -> Text
 fn Layer.undo(edit self, reference: Claim) -> Text {
   posting = @postings.get(reference) else return "ERR no_such_entry"
   if posting.is_reversed { return "ALREADY {@receipt(posting)}" }
-  if @cover.latest != reference { return "ERR not_latest" }
+  if @latest() != reference and posting.paid > 0 { return "ERR not_latest" }
 
-  @cover = posting.cover_before
+  // The other postings keep their splits, so each has to come to the same money without this one.
+  var without = Layer(@terms)
+  for other in @standing().filter(it => it != reference) {
+    kept = @postings[other]
+    _ = without.post(other, kept.loss, kept.event)
+    if without.postings[other].money() != kept.money() { return "ERR not_latest" }
+  }
+
+  @cover = without.cover
   @postings[reference] = Posting { ..posting, is_reversed: true }
   "OK {@receipt(posting)}"
 }
@@ -198,5 +207,5 @@ fn Layer.describe(self) -> Text {
   "limit_left={@cover.limit_left} reinstatements_left={@cover.reinstatements_left}"
     + " capacity={@capacity()} total_premium={@cover.premium()}"
     + field("cap", @terms.cap)
-    + field("latest", @cover.latest)
+    + field("latest", @latest())
 }

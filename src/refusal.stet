@@ -18,4 +18,4 @@ pub type Refusal =
   | event_too_large  // The event's total loss would be over 10^15.
   | no_such_event    // The layer has no standing payment on that event.
   | no_such_entry
-  | not_latest  // The layer has a later loss that hasn't been reversed.
+  | not_latest  // It's an older entry that paid something, or whose event needs its retention.
