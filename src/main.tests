@@ -927,6 +927,25 @@ test "handlers who pay on one event at once share its retention and its cap" {
   })
 }
 
+test "a reversal that races a payment on its event never spares the event its retention" {
+  with_server(() => {
+    _ = ask("LOAD wind 500 1000 2 10%")
+    _ = ask("POST wind p1 400 event=ana")
+    _ = ask("POST wind other 900")
+    sign_in_handlers(2)
+    requests: List<Text> = ["REVERSE wind p1", "POST wind p2 400 event=ana"]
+    replies = simulate(only: [], () => tasks.map_index(2, i => send("handler-{i}", requests[i])))
+
+    totals = ask("SHOW wind event=ana")
+    if replies[0].starts_with("OK ") {
+      expect totals.starts_with("OK payments=1 loss=400 retained=400 paid=0 ")
+    } else {
+      expect replies[0] == "ERR not_latest"
+      expect totals.starts_with("OK payments=2 loss=800 retained=500 paid=300 ")
+    }
+  })
+}
+
 test "requests that queue behind a slow disk are carried out in order of arrival" {
   with_server(() => {
     load_cat()
@@ -1209,6 +1228,20 @@ test "whatever fails, an event ends with the reversal of its only payment" {
     [:load(:cat, capped_layer), :post(:cat, :storm, 13, :ana)],
     :undo(:cat, :storm),
   )
+}
+
+const retained_then_paid: List<Step> = [
+  :load(:cat, capped_layer),
+  :post(:cat, :storm, 1, :ana),
+  :post(:cat, :flood, 7, none),
+]
+
+test "whatever fails, an older entry is reversed once, and leaves its event" {
+  expect_to_survive_faults(retained_then_paid, :undo(:cat, :storm))
+}
+
+test "whatever fails, a reversed entry doesn't become the latest" {
+  expect_to_survive_faults(retained_then_paid + [Step.undo(:cat, :storm)], :undo(:cat, :flood))
 }
 
 test "whatever fails, losses that are posted at once and then retried are each paid once" {
