@@ -148,11 +148,33 @@ fn Desk.named_event(self, name: LayerName, event: EventName?) -> NamedEvent? {
 // The entry `from` if it hasn't been reversed, or else the newest one before it that hasn't. Later
 // entries link to the one that's found, so no reversed entry is passed twice.
 fn Desk.newest_standing(self, name: LayerName, from: Reference?) -> Reference? {
+  claim if result is some(found) { @stands(name, found) }
+  claim if from is not some(first) or @stands(name, first) { result == from }
+  claim every history: History {
+    if @links(name, from, history.references) {
+      result == @up_to_last_standing(name, history.references).last()
+    }
+  }
+
   var candidate = from
+  spec var passed = 0
   while candidate is some(reference) {
+    invariant passed >= 0
+    invariant if from is not some(first) or @stands(name, first) { candidate == from }
+    invariant every history: History {
+      spec all = history.references
+      if @links(name, from, all) {
+        passed <= all.size
+          and @links(name, candidate, all[..all.size - passed])
+          and @up_to_last_standing(name, all[..all.size - passed])
+            == @up_to_last_standing(name, all)
+      }
+    }
+
     entry = @entries.get((name, reference)) else panic("an entry is never removed")
     if not entry.is_reversed { break }
     candidate = entry.previous
+    spec passed += 1
   }
 
   candidate
@@ -375,10 +397,17 @@ pub fn Desk.post(
   Receipt { account, split, event: @named_event(name, event) }
 }
 
+// Whether later splits depend on this entry. They do if it paid something, or if it bore some of
+// its event's retention and another payment on that event has gone past the retention.
+spec fn Desk.depends_on(self, name: LayerName, entry: Entry) -> Bool {
+  event = @totals(name, entry.event)
+  entry.split.paid > 0
+    or (entry.split.retained > 0 and event.paid + event.uncovered > entry.split.uncovered)
+}
+
 // Reverses the layer's latest entry, or an older one that no later split depends on.
 pub fn Desk.reverse_entry(edit self, name: LayerName, reference: Reference) -> Receipt {
-  // Only the latest entry is reversed. That takes back what it paid, and makes the one before it
-  // the latest. A repeat gives the same split, and changes nothing.
+  // A reversal takes back what its entry paid. A repeat gives the same split, and changes nothing.
   claim match ((old @accounts).row(name), (old @entries).row((name, reference))) {
     (none, _) => fails Refusal.no_such_layer
     (some(_), none) => fails Refusal.no_such_entry
@@ -388,15 +417,13 @@ pub fn Desk.reverse_entry(edit self, name: LayerName, reference: Reference) -> R
         and result.account == was
         and result.split == entry.split
         and identical(self, old self)
-    } else if was.latest != reference {
-      fails Refusal.not_latest
+    } else if fails {
+      fails Refusal.not_latest and was.latest != reference
     } else {
-      succeeds
-        and not result.is_repeat
+      not result.is_repeat
         and result.split == entry.split
         and result.account.layer.terms == was.layer.terms
         and result.account.layer.capacity() == was.layer.capacity() + entry.split.paid
-        and result.account.latest == entry.previous
         and @entries.row((name, reference)) == Entry { ..entry, is_reversed: true }
     }
   }
@@ -404,6 +431,39 @@ pub fn Desk.reverse_entry(edit self, name: LayerName, reference: Reference) -> R
   // The latest entry can always be reversed.
   claim if (old self).is_valid() and (old @accounts).row(name)?.latest == reference {
     succeeds and not result.is_repeat
+  }
+
+  // An older one can be reversed just when no later split depends on it.
+  claim if (old self).is_valid()
+      and (old @accounts).row(name)?.latest != reference
+      and (old @entries).row((name, reference)) is some(entry)
+      and not entry.is_reversed {
+    fails == (old self).depends_on(name, entry)
+  }
+
+  // That leaves the capacity, the premium and the latest entry as they were.
+  claim if succeeds and (old @accounts).row(name) is some(was) and was.latest != reference {
+    result.account == was
+  }
+
+  // Once the latest entry is reversed, the newest one that still stands takes its place.
+  claim if (old @accounts).row(name)?.latest == reference
+      and (old @entries).row((name, reference)) is some(entry)
+      and not entry.is_reversed {
+    succeeds
+      and (if entry.previous is not some(previous) or (old self).stands(name, previous) {
+        result.account.latest == entry.previous
+      })
+      and every earlier: History {
+        if (old self).links(name, entry.previous, earlier.references) {
+          result.account.latest == (old self).up_to_last_standing(name, earlier.references).last()
+        }
+      }
+  }
+
+  // A reversed entry is never the latest.
+  claim if (old self).is_valid() and @accounts.row(name)?.latest is some(latest) {
+    @stands(name, latest)
   }
 
   // It takes just that split out of a named event's totals.
@@ -438,12 +498,14 @@ pub fn Desk.reverse_entry(edit self, name: LayerName, reference: Reference) -> R
     return Receipt { account, split: entry.split, event, is_repeat: true }
   }
 
+  proof standing_entry_is_counted(before, name, reference)
   is_latest = account.latest == reference
   if not is_latest and entry.split.paid > 0 { fail Refusal.not_latest }
   if entry.layer != name or entry.split.paid > account.layer.recovered {
     panic("the layer didn't pay its own entry")
   }
 
+  if is_latest { account.latest = @newest_standing(name, entry.previous) }
   if entry.event is some(event_name) {
     totals = @totals(name, event_name).before(entry.split)
       else panic("an event's totals count each of its payments")
@@ -454,10 +516,16 @@ pub fn Desk.reverse_entry(edit self, name: LayerName, reference: Reference) -> R
   }
 
   account.layer.take_back(entry.split)
-  if is_latest { account.latest = @newest_standing(name, entry.previous) }
   @entries.put((name, reference), Entry { ..entry, is_reversed: true })
   @accounts.put(name, account)
-  proof reversing_keeps_valid(before, self, name, reference)
+  proof {
+    if is_latest {
+      reversing_latest_keeps_valid(before, self, name, reference)
+    } else {
+      reversing_older_keeps_valid(before, self, name, reference)
+    }
+  }
+
   Receipt { account, split: entry.split, event: @named_event(name, entry.event) }
 }
 
@@ -471,6 +539,7 @@ pub fn reversal_undoes_posting(
   loss: PositiveCents,
   event: EventName?,
 ) -> Bool {
+  proved require desk.is_valid()
   claim succeeds and result
 
   before = desk.accounts.get(name) else return true
@@ -487,9 +556,9 @@ pub fn reversal_undoes_posting(
 }
 
 // Nothing calls this either. It's the same rule with any number of changes in between, on this
-// layer or on others: `later` is any desk that could come after the posting. Reversing the loss
-// there leaves the account as it was before the posting, with just the same entries standing and
-// the same events. So it can't be reversed from under a later loss.
+// layer or on others: `later` is any desk that could come after the posting. Reversing the loss as
+// the latest entry there leaves the layer as it was before the posting, apart from older entries
+// that paid nothing and have been reversed since.
 pub fn reversal_undoes_posting_later(
   edit desk: Desk,
   edit later: Desk,
@@ -507,23 +576,27 @@ pub fn reversal_undoes_posting_later(
   reversal = later.reverse_entry(name, reference) catch _ { return proof_only(true) }
   if posting.is_repeat or reversal.is_repeat { return proof_only(true) }
 
+  spec was_latest = before_reversal.accounts.row(name)?.latest == reference
   proof {
-    if comes_later {
+    if comes_later and was_latest {
       follows_in_turn(before, desk, before_reversal)
-      latest_decides_account(before, later, name)
+      latest_decides_account(desk, before_reversal, name)
     }
   }
 
   proof_only(
-    if comes_later {
-      before.accounts.row(name) == reversal.account
-        and later.has_same_events(before, name)
-        and every other: Reference { later.stands(name, other) == before.stands(name, other) }
+    if comes_later and was_latest {
+      before.accounts.row(name) is some(was)
+        and reversal.account.layer == was.layer
+        and (if was.latest is not some(previous) or later.stands(name, previous) {
+          reversal.account.latest == was.latest
+        })
+        and later.only_lacks_unpaid_entries(before, name)
     }
   )
 }
 
-// Nor this. Its claim is that neither `panic` in `reverse_entry` can be reached.
+// Nor this. Its claim is that no `panic` in a reversal can be reached.
 pub fn reversal_never_panics(edit desk: Desk, name: LayerName, reference: Reference) {
   proved require desk.is_valid()
   claim never panics

@@ -1,9 +1,9 @@
 // Why a desk's accounts, entries and events always agree. This is all for proofs, and none of it
 // runs.
 //
-// An entry "stands" until it's reversed. A layer's history is the references of its standing
-// entries, oldest first. It isn't stored, but it can be followed from `latest` through each entry's
-// `previous`.
+// An entry "stands" until it's reversed. A layer's history is the references that can be followed
+// from `latest` through each entry's `previous`, oldest first. It has all the standing entries, and
+// those that paid nothing and were reversed from under one of them.
 part of desk
 
 // This is a spec type so that a history can be of any length.
@@ -27,11 +27,16 @@ spec fn Desk.is_valid_at(self, name: LayerName) -> Bool {
 
 spec fn Desk.has_history(self, name: LayerName, account: Account, history: [Reference]) -> Bool {
   @leads_to(name, account, history)
-    and (every reference: Reference { @stands(name, reference) == history.has(reference) })
+    and (account.latest is not some(latest) or @stands(name, latest))
+    and (every reference: Reference {
+      if @stands(name, reference) { history.has(reference) }
+    })
+    and (every reference in history { @stands(name, reference) or @paid_nothing(name, reference) })
     and every event_name: EventName { @has_event(name, account.layer.terms, event_name, history) }
 }
 
-// Whether an event's row has the totals of its payments in `history`. With none, it has no row.
+// Whether an event's row has the totals of its standing payments in `history`. With none, it has
+// no row.
 spec fn Desk.has_event(
   self,
   name: LayerName,
@@ -43,8 +48,8 @@ spec fn Desk.has_event(
   row != Event {} and @adds_up_to(name, terms, event_name, row else Event {}, history)
 }
 
-// Whether the event's payments among these entries come to `totals`, and keep to the terms all the
-// way.
+// Whether the event's standing payments among these entries come to `totals`, and keep to the terms
+// all the way.
 spec fn Desk.adds_up_to(
   self,
   name: LayerName,
@@ -58,18 +63,50 @@ spec fn Desk.adds_up_to(
   latest = history.last() else return totals == Event {}
   earlier = history[..history.size - 1]
   entry = @entries.row((name, latest)) else return false
-  if entry.event != event_name { return @adds_up_to(name, terms, event_name, totals, earlier) }
+  if not @counts_in(name, latest, event_name) {
+    return @adds_up_to(name, terms, event_name, totals, earlier)
+  }
 
   was = totals.before(entry.split) else return false
-  totals.keeps_to(terms) and @adds_up_to(name, terms, event_name, was, earlier)
+  was.loss() < totals.loss()
+    and totals.keeps_to(terms)
+    and @adds_up_to(name, terms, event_name, was, earlier)
 }
 
 spec fn Desk.stands(self, name: LayerName, reference: Reference) -> Bool {
   @entries.row((name, reference)) is some(entry) and not entry.is_reversed
 }
 
+spec fn Desk.counts_in(self, name: LayerName, reference: Reference, event_name: EventName) -> Bool {
+  @stands(name, reference) and @entries.row((name, reference))?.event == event_name
+}
+
+spec fn Desk.paid_nothing(self, name: LayerName, reference: Reference) -> Bool {
+  @entries.row((name, reference))?.split.paid == 0
+}
+
+// Whether these are the entries that can be followed from `from`, oldest first.
+spec fn Desk.links(self, name: LayerName, from: Reference?, history: [Reference]) -> Bool {
+  latest = history.last() else return from is none
+  entry = @entries.row((name, latest)) else return false
+  from == latest and @links(name, entry.previous, history[..history.size - 1])
+}
+
+// These entries, without the reversed ones at their end.
+spec fn Desk.up_to_last_standing(self, name: LayerName, history: [Reference]) -> [Reference] {
+  claim result.size <= history.size and result == history[..result.size]
+  claim if result.last() is some(last) { @stands(name, last) }
+  claim every i in result.size..history.size { not @stands(name, history[i]) }
+
+  latest = history.last() else return history
+  if @stands(name, latest) { return history }
+  @up_to_last_standing(name, history[..history.size - 1])
+}
+
 // Whether these entries, one after another, take a newly loaded layer to `account`.
 spec fn Desk.leads_to(self, name: LayerName, account: Account, history: [Reference]) -> Bool {
+  claim if result { @links(name, account.latest, history) }
+
   latest = history.last() else return account.latest is none and account.layer.recovered == 0
   earlier = history[..history.size - 1]
   entry = @entries.row((name, latest)) else return false
@@ -142,12 +179,15 @@ proof fn still_adds_up_to(
   history: [Reference],
 ) {
   require after.keeps_entries(before), before.adds_up_to(name, terms, event_name, totals, history)
+  require every reference in history {
+    after.counts_in(name, reference, event_name) == before.counts_in(name, reference, event_name)
+  }
 
   claim after.adds_up_to(name, terms, event_name, totals, history)
 
   if history.last() is some(latest) and before.entries.row((name, latest)) is some(entry) {
     spec earlier = history[..history.size - 1]
-    if entry.event != event_name {
+    if not before.counts_in(name, latest, event_name) {
       still_adds_up_to(before, after, name, terms, event_name, totals, earlier)
     } else if totals.before(entry.split) is some(was) {
       still_adds_up_to(before, after, name, terms, event_name, was, earlier)
@@ -244,6 +284,7 @@ proof fn posting_keeps_valid(before: Desk, after: Desk, name: LayerName, referen
     and if entry.event is some(event_name) {
       after.events.row((name, event_name)) is some(totals)
         and totals.before(entry.split) == before.totals(name, event_name)
+        and totals.loss() > before.totals(name, event_name).loss()
         and if before.totals(name, event_name).keeps_to(was.layer.terms) {
           totals.keeps_to(was.layer.terms)
         }
@@ -282,52 +323,300 @@ proof fn posting_keeps_valid(before: Desk, after: Desk, name: LayerName, referen
   }
 }
 
-proof fn reversing_keeps_valid(before: Desk, after: Desk, name: LayerName, reference: Reference) {
-  require after.differs_only_at(before, name, reference)
+// ## Each reversal keeps it valid too
+
+proof fn entry_is_in_layer(
+  desk: Desk,
+  name: LayerName,
+  account: Account,
+  history: [Reference],
+  reference: Reference,
+) {
+  require desk.leads_to(name, account, history), history.has(reference)
+
+  claim desk.entries.row((name, reference)) is some(entry)
+    and entry.layer == name
+    and if entry.split.paid == 0 { entry.split.premium == 0 }
+
+  if history.last() is some(latest)
+      and latest != reference
+      and desk.entries.row((name, latest)) is some(entry)
+      and account.layer.before(entry.split) is some(layer) {
+    spec earlier = history[..history.size - 1]
+    entry_is_in_layer(desk, name, Account { layer, latest: entry.previous }, earlier, reference)
+  }
+}
+
+proof fn unpaid_entry_is_in_event(
+  desk: Desk,
+  name: LayerName,
+  terms: Terms,
+  event_name: EventName,
+  totals: Event,
+  history: [Reference],
+  reference: Reference,
+  split: Split,
+) {
+  require desk.adds_up_to(name, terms, event_name, totals, history), history.has(reference)
+  require desk.counts_in(name, reference, event_name)
+  require desk.entries.row((name, reference))?.split == split, split.paid == 0, split.premium == 0
+
+  claim totals.before(split) is not none
+
+  if history.last() is some(latest)
+      and latest != reference
+      and desk.entries.row((name, latest)) is some(entry) {
+    spec earlier = history[..history.size - 1]
+    if not desk.counts_in(name, latest, event_name) {
+      unpaid_entry_is_in_event(desk, name, terms, event_name, totals, earlier, reference, split)
+    } else if totals.before(entry.split) is some(was) {
+      unpaid_entry_is_in_event(desk, name, terms, event_name, was, earlier, reference, split)
+    }
+  }
+}
+
+// An entry that paid nothing was charged nothing, and can be taken out of its event's totals.
+spec fn Desk.can_take_out(self, name: LayerName, entry: Entry) -> Bool {
+  entry.layer == name
+    and entry.split.premium == 0
+    and if entry.event is some(event_name) {
+      @totals(name, event_name).before(entry.split) is not none
+    }
+}
+
+proof fn standing_entry_is_counted(desk: Desk, name: LayerName, reference: Reference) {
+  require desk.stands(name, reference)
+
+  claim if desk.is_valid()
+      and desk.entries.row((name, reference)) is some(entry)
+      and entry.split.paid == 0 {
+    desk.can_take_out(name, entry)
+  }
+
+  if desk.is_valid()
+      and desk.accounts.row(name) is some(account)
+      and desk.entries.row((name, reference)) is some(entry)
+      and entry.split.paid == 0 {
+    prove every found: History {
+      if desk.has_history(name, account, found.references) { desk.can_take_out(name, entry) }
+    } by {
+      entry_is_in_layer(desk, name, account, found.references, reference)
+      if entry.event is some(event_name) {
+        unpaid_entry_is_in_event(
+          desk,
+          name,
+          account.layer.terms,
+          event_name,
+          desk.totals(name, event_name),
+          found.references,
+          reference,
+          entry.split,
+        )
+      }
+    }
+  }
+}
+
+// If an event keeps to the terms without an unpaid entry, then it did so all the way.
+proof fn adds_up_without(
+  before: Desk,
+  after: Desk,
+  name: LayerName,
+  account: Account,
+  event_name: EventName,
+  totals: Event,
+  left: Event,
+  history: [Reference],
+  reference: Reference,
+) {
+  require after.keeps_entries(before), after.differs_only_at(before, name, reference)
+  require before.leads_to(name, account, history), history.has(reference)
+  require before.adds_up_to(name, account.layer.terms, event_name, totals, history)
+  require before.counts_in(name, reference, event_name), not after.stands(name, reference)
+  require before.entries.row((name, reference)) is some(gone)
+    and gone.split.paid == 0
+    and gone.split.premium == 0
+    and totals.before(gone.split) == left
+  require left.keeps_to(account.layer.terms)
+
+  claim after.adds_up_to(name, account.layer.terms, event_name, left, history)
+
+  if history.last() is some(latest)
+      and before.entries.row((name, latest)) is some(entry)
+      and before.entries.row((name, reference)) is some(gone)
+      and account.layer.before(entry.split) is some(layer) {
+    spec earlier = history[..history.size - 1]
+    spec then = Account { layer, latest: entry.previous }
+    if latest == reference {
+      still_adds_up_to(before, after, name, layer.terms, event_name, left, earlier)
+    } else if not before.counts_in(name, latest, event_name) {
+      adds_up_without(before, after, name, then, event_name, totals, left, earlier, reference)
+    } else if totals.before(entry.split) is some(was) {
+      unpaid_entry_is_in_event(
+        before, name, layer.terms, event_name, was, earlier, reference, gone.split,
+      )
+      if was.before(gone.split) is some(was_left) {
+        adds_up_without(before, after, name, then, event_name, was, was_left, earlier, reference)
+        prove left.before(entry.split) == was_left
+      }
+    }
+  }
+}
+
+// Reversed entries that paid nothing make no difference to the layer.
+proof fn layer_ignores_reversed(
+  desk: Desk,
+  name: LayerName,
+  account: Account,
+  history: [Reference],
+) {
+  require desk.leads_to(name, account, history)
+  require every reference in history {
+    desk.stands(name, reference) or desk.paid_nothing(name, reference)
+  }
+
+  spec kept = desk.up_to_last_standing(name, history)
+
+  claim desk.leads_to(name, Account { layer: account.layer, latest: kept.last() }, kept)
+
+  if history.last() is some(latest)
+      and desk.entries.row((name, latest)) is some(entry)
+      and entry.is_reversed {
+    spec then = Account { layer: account.layer, latest: entry.previous }
+    layer_ignores_reversed(desk, name, then, history[..history.size - 1])
+  }
+}
+
+// Nor to any event.
+proof fn event_ignores_reversed(
+  desk: Desk,
+  name: LayerName,
+  terms: Terms,
+  event_name: EventName,
+  totals: Event,
+  history: [Reference],
+) {
+  require desk.adds_up_to(name, terms, event_name, totals, history)
+
+  claim desk.adds_up_to(name, terms, event_name, totals, desk.up_to_last_standing(name, history))
+
+  if history.last() is some(latest) and not desk.stands(name, latest) {
+    event_ignores_reversed(desk, name, terms, event_name, totals, history[..history.size - 1])
+  }
+}
+
+// Whether this desk is `before` with one standing entry reversed, and taken out of its event.
+spec fn Desk.has_reversed(self, before: Desk, name: LayerName, reference: Reference) -> Bool {
+  @differs_only_at(before, name, reference)
+    and before.entries.row((name, reference)) is some(entry)
+    and not entry.is_reversed
+    and @entries.row((name, reference)) == Entry { ..entry, is_reversed: true }
+    and if entry.event is some(event_name) {
+      before.totals(name, event_name).before(entry.split) == @totals(name, event_name)
+        and @events.row((name, event_name)) != Event {}
+    }
+}
+
+proof fn reversing_latest_keeps_valid(
+  before: Desk,
+  after: Desk,
+  name: LayerName,
+  reference: Reference,
+) {
+  require after.has_reversed(before, name, reference)
   require before.accounts.row(name) is some(was)
     and after.accounts.row(name) is some(now)
     and before.entries.row((name, reference)) is some(entry)
-    and after.entries.row((name, reference)) == Entry { ..entry, is_reversed: true }
     and was.latest == reference
-    and now.latest == entry.previous
     and was.layer.before(entry.split) == now.layer
-    and if entry.event is some(event_name) {
-      before.totals(name, event_name).before(entry.split) == after.totals(name, event_name)
-        and after.events.row((name, event_name)) != Event {}
+    and every earlier: History {
+      if before.links(name, entry.previous, earlier.references) {
+        now.latest == before.up_to_last_standing(name, earlier.references).last()
+      }
     }
 
   claim if before.is_valid() { after.is_valid() }
 
   if before.is_valid()
       and before.accounts.row(name) is some(was)
-      and after.accounts.row(name) is some(now) {
+      and after.accounts.row(name) is some(now)
+      and before.entries.row((name, reference)) is some(entry) {
     other_layers_stay_valid(before, after, name, reference)
     prove every found: History {
       if before.has_history(name, was, found.references) { after.is_valid_at(name) }
     } by {
       spec history = found.references
-      spec earlier = history[..history.size - 1]
+      spec earlier = History { references: history[..history.size - 1] }
+      spec kept = before.up_to_last_standing(name, earlier.references)
       spec terms = was.layer.terms
-      still_leads_to(before, after, name, now, earlier)
-      prove every event_name: EventName { after.has_event(name, terms, event_name, earlier) } by {
-        still_adds_up_to(
-          before,
-          after,
-          name,
-          terms,
-          event_name,
-          after.totals(name, event_name),
-          earlier,
-        )
+      prove before.links(name, entry.previous, earlier.references)
+      prove now.latest == kept.last()
+      prove not kept.has(reference)
+      spec then = Account { layer: now.layer, latest: entry.previous }
+      layer_ignores_reversed(before, name, then, earlier.references)
+      still_leads_to(before, after, name, now, kept)
+      prove every event_name: EventName { after.has_event(name, terms, event_name, kept) } by {
+        spec totals = after.totals(name, event_name)
+        event_ignores_reversed(before, name, terms, event_name, totals, earlier.references)
+        still_adds_up_to(before, after, name, terms, event_name, totals, kept)
       }
 
-      // The new history is the old one without its last entry.
-      history_makes_valid(after, name, now, History { references: earlier })
+      prove every other: Reference {
+        if after.stands(name, other) { kept.has(other) }
+      }
+
+      prove every other in kept { after.stands(name, other) or after.paid_nothing(name, other) }
+
+      // The new history is the old one without its last entry, or the reversed ones just before it.
+      history_makes_valid(after, name, now, History { references: kept })
     }
   }
 }
 
-// ## Whenever a layer has the same latest entry, it's in the same state
+proof fn reversing_older_keeps_valid(
+  before: Desk,
+  after: Desk,
+  name: LayerName,
+  reference: Reference,
+) {
+  require after.has_reversed(before, name, reference), before.paid_nothing(name, reference)
+  require before.accounts.row(name) is some(account)
+    and after.accounts.row(name) == account
+    and account.latest != reference
+    and if before.entries.row((name, reference))?.event is some(event_name) {
+      after.totals(name, event_name).keeps_to(account.layer.terms)
+    }
+
+  claim if before.is_valid() { after.is_valid() }
+
+  if before.is_valid() and before.accounts.row(name) is some(account) {
+    other_layers_stay_valid(before, after, name, reference)
+    standing_entry_is_counted(before, name, reference)
+    prove every found: History {
+      if before.has_history(name, account, found.references) { after.is_valid_at(name) }
+    } by {
+      spec history = found.references
+      spec terms = account.layer.terms
+      still_leads_to(before, after, name, account, history)
+      prove every event_name: EventName { after.has_event(name, terms, event_name, history) } by {
+        spec totals = before.totals(name, event_name)
+        if before.counts_in(name, reference, event_name) {
+          spec left = after.totals(name, event_name)
+          adds_up_without(
+            before, after, name, account, event_name, totals, left, history, reference,
+          )
+        } else {
+          still_adds_up_to(before, after, name, terms, event_name, totals, history)
+        }
+      }
+
+      // The entry stays in the history.
+      history_makes_valid(after, name, account, found)
+    }
+  }
+}
+
+// ## The same latest entry means the same layer, apart from unpaid entries that were reversed
 
 proof fn latest_decides_history(
   desk: Desk,
@@ -373,7 +662,7 @@ proof fn history_decides_totals(
 
   if history.last() is some(latest) and desk.entries.row((name, latest)) is some(entry) {
     spec earlier = history[..history.size - 1]
-    if entry.event != event_name {
+    if not desk.counts_in(name, latest, event_name) {
       history_decides_totals(desk, name, terms, event_name, a, b, earlier)
     } else if a.before(entry.split) is some(a_was) and b.before(entry.split) is some(b_was) {
       history_decides_totals(desk, name, terms, event_name, a_was, b_was, earlier)
@@ -381,13 +670,27 @@ proof fn history_decides_totals(
   }
 }
 
-spec fn Desk.has_same_events(self, other: Desk, name: LayerName) -> Bool {
-  every event_name: EventName {
-    @events.row((name, event_name)) == other.events.row((name, event_name))
+// Whether the layer has `earlier`'s standing entries, apart from some that paid nothing. Each event
+// that hasn't lost one of those has the totals that it had.
+spec fn Desk.only_lacks_unpaid_entries(self, earlier: Desk, name: LayerName) -> Bool {
+  (every reference: Reference {
+    @stands(name, reference) == earlier.stands(name, reference)
+      or (earlier.stands(name, reference) and earlier.paid_nothing(name, reference))
+  })
+    and every event_name: EventName {
+      if @has_same_payments(earlier, name, event_name) {
+        @events.row((name, event_name)) == earlier.events.row((name, event_name))
+      }
+    }
+}
+
+spec fn Desk.has_same_payments(self, other: Desk, name: LayerName, event_name: EventName) -> Bool {
+  every reference: Reference {
+    @counts_in(name, reference, event_name) == other.counts_in(name, reference, event_name)
   }
 }
 
-proof fn history_decides_events(
+proof fn history_decides_entries(
   earlier: Desk,
   later: Desk,
   name: LayerName,
@@ -397,11 +700,15 @@ proof fn history_decides_events(
   require later.keeps_entries(earlier)
   require earlier.has_history(name, account, history), later.has_history(name, account, history)
 
-  claim later.has_same_events(earlier, name)
+  claim later.only_lacks_unpaid_entries(earlier, name)
+
+  prove every reference in history { earlier.entries.row((name, reference)) is not none }
 
   spec terms = account.layer.terms
   prove every event_name: EventName {
-    later.events.row((name, event_name)) == earlier.events.row((name, event_name))
+    if later.has_same_payments(earlier, name, event_name) {
+      later.events.row((name, event_name)) == earlier.events.row((name, event_name))
+    }
   } by {
     spec was = earlier.totals(name, event_name)
     still_adds_up_to(earlier, later, name, terms, event_name, was, history)
@@ -422,19 +729,14 @@ proof fn latest_decides_account(earlier: Desk, later: Desk, name: LayerName) {
   require earlier.accounts.row(name) is some(was) and later.accounts.row(name)?.latest == was.latest
 
   claim later.accounts.row(name) == earlier.accounts.row(name)
-  claim later.has_same_events(earlier, name)
-  claim every reference: Reference {
-    later.stands(name, reference) == earlier.stands(name, reference)
-  }
+  claim later.only_lacks_unpaid_entries(earlier, name)
 
   if earlier.accounts.row(name) is some(was) and later.accounts.row(name) is some(now) {
     prove every first: History {
       if earlier.has_history(name, was, first.references) {
         every second: History {
           if later.has_history(name, now, second.references) {
-            was == now
-              and first.references == second.references
-              and later.has_same_events(earlier, name)
+            was == now and later.only_lacks_unpaid_entries(earlier, name)
           }
         }
       }
@@ -442,13 +744,11 @@ proof fn latest_decides_account(earlier: Desk, later: Desk, name: LayerName) {
       still_leads_to(earlier, later, name, was, first.references)
       prove every second: History {
         if later.has_history(name, now, second.references) {
-          was == now
-            and first.references == second.references
-            and later.has_same_events(earlier, name)
+          was == now and later.only_lacks_unpaid_entries(earlier, name)
         }
       } by {
         latest_decides_history(later, name, was, first.references, now, second.references)
-        history_decides_events(earlier, later, name, was, first.references)
+        history_decides_entries(earlier, later, name, was, first.references)
       }
     }
   }
