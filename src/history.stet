@@ -457,7 +457,6 @@ proof fn adds_up_without(
       )
       if was.before(gone.split) is some(was_left) {
         adds_up_without(before, after, name, then, event_name, was, was_left, earlier, reference)
-        prove left.before(entry.split) == was_left
       }
     }
   }
@@ -549,7 +548,6 @@ proof fn reversing_latest_keeps_valid(
       spec earlier = History { references: history[..history.size - 1] }
       spec kept = before.up_to_last_standing(name, earlier.references)
       spec terms = was.layer.terms
-      prove before.links(name, entry.previous, earlier.references)
       prove now.latest == kept.last()
       prove not kept.has(reference)
       spec then = Account { layer: now.layer, latest: entry.previous }
@@ -564,8 +562,6 @@ proof fn reversing_latest_keeps_valid(
       prove every other: Reference {
         if after.stands(name, other) { kept.has(other) }
       }
-
-      prove every other in kept { after.stands(name, other) or after.paid_nothing(name, other) }
 
       // The new history is the old one without its last entry, or the reversed ones just before it.
       history_makes_valid(after, name, now, History { references: kept })
@@ -701,8 +697,6 @@ proof fn history_decides_entries(
   require earlier.has_history(name, account, history), later.has_history(name, account, history)
 
   claim later.only_lacks_unpaid_entries(earlier, name)
-
-  prove every reference in history { earlier.entries.row((name, reference)) is not none }
 
   spec terms = account.layer.terms
   prove every event_name: EventName {
