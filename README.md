@@ -24,7 +24,8 @@ no backups by itself (`stet doc BACKUPS`). Its memory limit is the machine's, or
 that's set, as in `STET_MEMORY=2G`.
 
 Data from before events and caps opens as it is. Once they've been used, that older program won't
-start on it.
+start on it. Don't go back to an earlier program once an older entry has been reversed, either. It
+would start, but could make that entry the latest.
 
 In another bash shell, load a layer of $10 in excess of $1, with two reinstatements at 10%, and post
 two losses:
@@ -74,8 +75,22 @@ events, and each bears the retention. If the reply has ten names, ask for more w
 last of them. An event belongs to one layer, and has nothing to do with a reference of the same
 name.
 
-A posting can't be moved to another event. Reverse it, after any later entries on the layer, and
-post it under a new reference. A reversal puts its event back as it was.
+A posting can't be changed or moved to another event. Reverse it, and post it under a new reference.
+
+### Which entries you can reverse
+- **The layer's latest entry,** whatever it paid. The newest one that still stands then becomes the
+  latest.
+- **An older entry whose split has `paid=0`,** whether it was retained, uncovered or some of each.
+  The layer's capacity, premium and latest entry stay as they are, and so does every other split.
+  But if it bore some of a named event's retention, it has to stay while a later payment on that
+  event has anything paid or uncovered. So `p1` above can't be reversed: `p2` only recovered 300
+  because `p1` had borne 400 of the retention.
+
+Any other entry gets `ERR not_latest`. Reverse the later entries first, newest first, and post them
+again under new references.
+
+A reversed entry leaves its event's totals, so the event's next payment bears any retention that it
+had borne. An event with no standing payment left is gone from `SHOW` and `EVENTS`.
 
 ## The protocol
 A request is one line of words, and gets one line in reply.
@@ -85,7 +100,7 @@ A request is one line of words, and gets one line in reply.
 | `LOGIN role token` | anyone, as the first line | Signs in as `underwriter`, `handler` or `broker` |
 | `LOAD layer retention limit reinstatements rate% [cap=amount]` | underwriter | Adds a layer. The cap is the most that it pays for one event |
 | `POST layer reference loss [event=name]` | handler | Posts a paid loss, under a reference of your choice, as a payment on that event |
-| `REVERSE layer reference` | handler | Reverses that entry, if it's the layer's latest |
+| `REVERSE layer reference` | handler | Reverses the layer's latest entry, or [an older one that paid nothing](#which-entries-you-can-reverse) |
 | `SHOW layer` | every role | Gives the layer's cover |
 | `SHOW layer event=name` | every role | Gives the event's totals |
 | `EVENTS layer [after=name]` | every role | Gives the first ten events that have a standing payment, in byte order, or the first ten after that name, which needn't exist |
@@ -104,6 +119,9 @@ time. So after no reply, or `ERR outcome_unknown`, just send the request again. 
 changes nothing.
 `ERR not_saved` means that the server can't take the request for now, as when its disk is full, and
 says nothing about an earlier try. src/refusal.stet lists the reasons for refusing a request.
+
+Reversing the latest entry passes over the reversed ones just before it, once. That takes about a
+second for each million of them, and other requests wait meanwhile.
 
 The replies to `POST` and `REVERSE` give that entry's split:
 
@@ -126,7 +144,7 @@ They end with the layer's cover as it now stands, as do the replies to `LOAD` an
 | `capacity` | All that the layer can still pay |
 | `total_premium` | The premium on all of its entries that haven't been reversed |
 | `cap` | The most that it pays for one event, if it has a cap |
-| `latest` | The entry that can be reversed, if there is one |
+| `latest` | Its newest standing entry, if there is one |
 
 `SHOW layer event=name` gives these, or `ERR no_such_event` if the event has no standing payment:
 
@@ -174,9 +192,14 @@ backup.
 - A new loss on a loaded layer is given that split, and becomes the layer's latest entry, unless
   its event's total loss would be over 10^15. A reference is paid at most once on a layer, and a
   repeat with the same amount and event gets the first split again, unless it was reversed.
-- The latest entry can always be reversed, and no other can. That leaves the layer's capacity,
-  premium and events as they were before the posting, with the same entries standing, whatever was
-  done in between on that layer or on others. A reversal never panics.
+- Reversing the latest entry is never refused. It leaves the layer's capacity and premium as they
+  were before the posting, whatever was done in between on that layer or on others. The same entries
+  stand, apart from any that paid nothing and have been reversed since, and an event that has lost
+  none of those is as it was. The newest entry that stands becomes the latest.
+- An older entry is reversed if it paid nothing, unless it bore some of its event's retention and
+  another payment on that event has anything paid or uncovered. Any other gets `ERR not_latest`.
+  Reversing one leaves the layer's capacity, premium and latest entry as they were.
+- A reversal takes just its entry's split out of its event's totals, and never panics.
 - A new layer starts with all of its cover, and `SHOW` gives a layer or an event as it stands.
 - `EVENTS` gives the layer's first ten events in order, or the first ten after a name, and skips
   none.
@@ -189,8 +212,9 @@ backup.
 - An event, named or not, bears the retention once at most, and never recovers more than the cap.
 - A named event's totals are the sums over its standing payments, and it's only kept while it has
   one.
+- A reversed entry is never the latest.
 
-All but the last of those are also checked on every change, which isn't saved if it breaks one.
+All but the last two of those are also checked on every change, which isn't saved if it breaks one.
 
 **Proved** of a connection:
 - A `LOAD` is only carried out once an underwriter's token has been accepted on it, and a `POST` or
@@ -212,6 +236,8 @@ and a full disk or memory can still refuse it.
 - Reading a line's words and numbers, and writing the replies. The tests compare replies with a
   plain model that pays a cent at a time.
 - That concurrent requests fit one order.
+- That after an older entry is reversed, the others have the retained, paid, uncovered and premium
+  that they'd have had without it. The model posts them all again to see.
 - That data from before events and caps opens, and gives the replies that it did. test/old-desk/ has
   a journal from then.
 - That a confirmed `LOAD`, `POST` or `REVERSE` survives a crash, a power loss, a full disk or a
