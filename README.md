@@ -189,24 +189,26 @@ backup.
   rate times its reinstated part, and a layer's total is right to the nearest cent.
 
 **Proved** of what each request does to the desk:
-- A new loss on a loaded layer is given that split, and becomes the layer's latest entry, unless
-  its event's total loss would be over 10^15. A reference is paid at most once on a layer, and a
-  repeat with the same amount and event gets the first split again, unless it was reversed.
-- Reversing the latest entry is never refused. It leaves the layer's capacity and premium as they
-  were before the posting, whatever was done in between on that layer or on others. The same entries
-  stand, apart from any that paid nothing and have been reversed since, and an event that has lost
-  none of those is as it was. The newest entry that stands becomes the latest.
-- An older entry is reversed if it paid nothing, unless it bore some of its event's retention and
-  another payment on that event has anything paid or uncovered. Any other gets `ERR not_latest`.
-  Reversing one leaves the layer's capacity, premium and latest entry as they were.
-- A reversal takes just its entry's split out of its event's totals, and never panics.
+- A new loss on a loaded layer is split by those rules and becomes the layer's latest entry, unless
+  its event's total loss would be over 10^15.
+- A reference is paid at most once on a layer. A repeat with the same amount and event gets the
+  first split again, unless it was reversed.
+- The latest entry can always be reversed, and the newest one that still stands becomes the latest.
+- That puts the layer's capacity and premium back to what they were before the posting, whatever
+  was done in between. Its entries and events go back too, except that an older entry that has
+  since been reversed stays reversed, and stays out of its event.
+- An older standing entry can be reversed if it paid nothing, with
+  [the one exception for its event's retention](#which-entries-you-can-reverse). Any other gets
+  `ERR not_latest`.
+- Reversing an older entry leaves the layer's capacity, premium and latest entry as they were.
+- A reversal takes just its entry's split out of its event's totals, and never crashes the desk.
 - A new layer starts with all of its cover, and `SHOW` gives a layer or an event as it stands.
 - `EVENTS` gives the layer's first ten events in order, or the first ten after a name, and skips
   none.
-- A request leaves other layers, entries and events alone, and one that's repeated or refused
-  changes nothing.
+- A request leaves other layers, entries and events alone. One that's repeated, or that these rules
+  refuse, changes nothing.
 
-**Proved** of every change that's saved, including any that's added later:
+**Proved** of every change that's saved, including any kind that a later version adds:
 - A layer is never removed or given other terms, and an entry only changes by being reversed.
 - A layer's recoveries and its premium are the sums over its entries that haven't been reversed.
 - An event, named or not, bears the retention once at most, and never recovers more than the cap.
@@ -214,23 +216,27 @@ backup.
   one.
 - A reversed entry is never the latest.
 
-All but the last two of those are also checked on every change, which isn't saved if it breaks one.
+The first three are also checked as the desk runs, and a change that breaks one isn't saved.
 
 **Proved** of a connection:
 - A `LOAD` is only carried out once an underwriter's token has been accepted on it, and a `POST` or
-  a `REVERSE` once a handler's has. No other code calls the store's `change` or `write`.
+  a `REVERSE` once a handler's has. No other code uses the store's `change` or `write` to save data.
 - A request is only carried out when its whole line has arrived, and with the arguments that were
   read from that line.
 
-**Proved** of the settings: the desk never runs with a token that's listed for two roles. That takes
-the library's comparison of two lists of tokens on trust.
+**Proved** of the tokens: no token signs in to two roles. Reading them from the settings is only
+tested.
 
-**Where the proofs stop.** They take the library's store, mailbox, line reader and token check on
-trust. Those about a connection follow a request into the mailbox, and from the owner to the desk,
-but the one line that joins the mailbox to the owner is only tested. Those about reversals, named
-events and the sum of the premiums hold for a desk that started empty and was only changed by this
-program, since data isn't audited as it's read at startup. They don't say that a change gets saved,
-and a full disk or memory can still refuse it.
+**Where the proofs stop:**
+- **They take saved data on trust,** since it isn't audited at startup. The rules about reversals,
+  named events and a layer's sums are proved for a desk that started empty and was only changed by
+  this version. For data that an earlier version wrote, they're only tested, and going back to an
+  earlier version can break them.
+- They don't say that a change gets saved. A full disk or memory can still refuse one, even a
+  reversal of the latest entry.
+- They follow a request into the desk's queue, and from there to the desk. That the queue is joined
+  to the desk, and that the client is sent the desk's answer, is only tested.
+- They take the library's store, queue, line reader and comparison of tokens on trust.
 
 **Only tested:**
 - Reading a line's words and numbers, and writing the replies. The tests compare replies with a
