@@ -50,3 +50,53 @@ library's way of starting, and README.md or NOTES.md names the rest.
    500 and a cap of 1,000, post 500, 1,000 and 100 on one event, and reverse the 1,000. A repeat of
    the last gets `over_cap=100` beside `event_loss=600`. No money is affected, but it gives the
    wrong reason why that part is uncovered.
+
+## 2027-01-07, second review, at d8e6c1a
+**One bug was found.** This review looked where the first didn't, all on the built program:
+- **Larger desks.** Desks of 48 to 512 MB were filled and restarted, with references that were
+  random, rising or falling, on 1 to 500 layers. Five million older entries were reversed one at a
+  time, with no slowing down. That desk restarted in 7 s, and passed over them all in 1.3 s.
+- **Stops at bad times.** Nine kills and stops while the journal was being rewritten, a 70-second
+  pause, SIGHUP, and a copy of the folder while it was in use. Nothing confirmed was lost. After a
+  stop with 500 handlers in line, every `OK` had been saved, and no `ERR not_saved` had been.
+- **Slow and stuck peers,** on the real clock: silent, a byte a second, never reading, and still
+  sending after a failed sign-in. Also a log that nobody reads, and 600 brokers on a full desk.
+- **Odd settings and rates.** Tokens with colons, accents or JSON escapes, and huge exponents.
+
+### Bugs
+1. **After a restart under the same memory limit, a full desk can refuse to reverse a latest
+   entry.**
+
+   *Input.* Start an empty desk with `STET_MEMORY=128M`, and send these, each in its own role:
+
+       LOAD cat 500 1000 1 10%
+       LOAD fire 500 1000 1 10%
+       POST fire claim-2027-000123/instalment-1 900
+       POST fire oops 1300
+
+   Then send `POST cat REF 5`, where `REF` is the first 12 hex digits of the MD5 of `0`, `1`, `2`
+   and so on, until 2,000 in a row get `ERR not_saved`. That's about 1.82 million losses, and takes
+   two or three minutes with the data on a RAM disk. Kill the desk, start it again with `128M`, and
+   send `REVERSE fire oops`.
+
+   *The right answer* is `OK`, ending with `capacity=1600 total_premium=0` and the first posting as
+   `latest`. NOTES.md says that `REVERSE` still works once the desk is too full for new losses, and
+   TICKET.md wants reversals to work "when memory is nearly full". README.md lists that as tested.
+   It does say that the proofs don't cover a full memory, but here the desk stopped growing at its
+   own mark, and nobody lowered its limit.
+
+   *What it did.* It replied `ERR not_saved`, and logged `memory is full, so nothing was saved`. So
+   the mistaken loss stood, with `capacity=800 total_premium=20`. It was refused again after a
+   second immediate restart, and then for 150 seconds of retries. With 100 layers like `fire`, one
+   reversal worked just before a clean stop, and the other 99 were all refused after the restart.
+
+   *How often.* It happened in 4 of 10 runs at `128M`, each with 1 or 100 such layers and an earlier
+   reference of that length, and after both kills and clean stops. In those four, the log said at
+   startup that `Data and code now use` 99 or 100 MB, and in the others it said 84 to 97 MB. I
+   didn't see it with `claim-1001` as the earlier reference, or at the other limits that I tried.
+
+   No data was lost. The reversal worked after a restart with `160M`, and after one with `128M` once
+   the desk had been up for a couple of minutes.
+
+### For the owner to decide
+Nothing new. The first review's seven points still stand, since no code has changed.
