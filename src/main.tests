@@ -471,15 +471,15 @@ test "postings and reversals in any order get the replies that the model gives" 
 // `POST cat storm 800` and `POST cat flood 600`, without the zeros at its end.
 const old_journal = embed "../test/old-desk/"
 
-fn start_old_desk() {
+fn start_on(journal: [(Str, [u8])]) {
   kill()
-  for (name, bytes) in old_journal { write_file("data/{name}", bytes) }
+  for (name, bytes) in journal { write_file("data/{name}", bytes) }
   start([])
 }
 
 test "old entries are repeated and reversed as they were" {
   with_server(() => {
-    start_old_desk()
+    start_on(old_journal)
     expect ask("LOAD cat 100 1000 2 10%").starts_with("ALREADY ")
     expect ask("POST cat flood 600 event=flood") == "ERR reference_used"
     expect ask("POST cat flood 600")
@@ -493,7 +493,7 @@ test "old entries are repeated and reversed as they were" {
 
 test "an old desk takes capped layers and events, and reverses older entries" {
   with_server(() => {
-    start_old_desk()
+    start_on(old_journal)
     instalments_bear_one_retention()
     events_interleave_and_meet_the_cap()
     repeats_and_the_list_survive_a_kill()
@@ -506,6 +506,8 @@ test "an old desk takes capped layers and events, and reverses older entries" {
     it_leaves_its_events_totals()
     an_event_goes_with_its_last_payment()
     an_older_uncovered_entry_is_reversed()
+    a_capital_letter_does_not_get_round_the_cap()
+    only_a_standing_event_on_the_same_layer_is_similar()
   })
 }
 
@@ -669,6 +671,54 @@ fn an_older_uncovered_entry_is_reversed() {
       + " over_cap=0 event=ana event_loss=1200 event_paid=700"
       + " limit_left=0 reinstatements_left=0 capacity=0 total_premium=200 cap=1000 latest=q3"
   expect ask("REVERSE wind p6") == "ERR not_latest"
+}
+
+fn a_capital_letter_does_not_get_round_the_cap() {
+  _ = ask("LOAD gale 500 1000 2 10% cap=1000")
+  _ = ask("POST gale a 1500 event=ana")
+  expect ask("POST gale b 1500 event=Ana") == "ERR similar_event"
+  expect ask_as_broker("SHOW gale")
+    == "OK limit_left=0 reinstatements_left=2 capacity=2000 total_premium=0 cap=1000 latest=a"
+  expect ask_as_broker("SHOW gale event=Ana") == "ERR no_such_event"
+  expect ask("POST gale a 1500 event=Ana") == "ERR reference_used"
+  expect ask("POST gale b 1500 event=ana")
+    == "OK retained=0 paid=0 uncovered=1500"
+      + " within_limit=0 past_limit=0 reinstated=0 premium=0 over_cap=1500"
+      + " event=ana event_loss=3000 event_paid=1000"
+      + " limit_left=0 reinstatements_left=2 capacity=2000 total_premium=0 cap=1000 latest=b"
+}
+
+fn only_a_standing_event_on_the_same_layer_is_similar() {
+  kill()
+  start([])
+  expect ask("POST fire k 10 event=MILL") == "ERR similar_event"
+  expect ask("POST gale c 10 event=MILL").starts_with("OK ")
+  expect ask("POST gale d 10 event=mill") == "ERR similar_event"
+  _ = ask("REVERSE gale c")
+  expect ask("POST gale d 10 event=mill").starts_with("OK ")
+  expect ask("POST gale c 10 event=MILL") == "ERR reversed"
+  expect ask("POST gale e 10 event=Mill2").starts_with("OK ")
+  expect ask_as_broker("EVENTS gale") == "OK Mill2 ana mill"
+}
+
+// ## Data that today's version wouldn't write
+
+// The journal that the program of 52e5047 wrote for `LOAD gale 500 1000 2 10% cap=1000`,
+// `POST gale a 1500 event=ana` and `POST gale b 1500 event=Ana`.
+const two_spellings_journal = embed "../test/two-spellings/"
+
+test "two spellings that were saved both take payments, but a third is refused" {
+  with_server(() => {
+    start_on(two_spellings_journal)
+    expect ask_as_broker("EVENTS gale") == "OK Ana ana"
+    expect ask("POST gale b 1500 event=Ana").starts_with("ALREADY ")
+    for posting in ["c 10 event=Ana", "d 10 event=ana"] {
+      reply = ask("POST gale {posting}")
+      expect reply.starts_with("OK retained=0 paid=0 ") and reply.contains(" over_cap=10 ")
+    }
+
+    expect ask("POST gale e 10 event=ANA") == "ERR similar_event"
+  })
 }
 
 // ## Signing in
