@@ -98,6 +98,7 @@ pub Desk is saved_state.Stored {
       proved require if before.is_valid() { premiums_match }
       proved require if before.is_valid() { events_keep_terms }
       proved require after.follows(before)
+      proved require after.adds_no_spelling(before)
     }
   }
 }
@@ -195,6 +196,19 @@ spec fn Desk.differs_only_at(self, before: Desk, name: LayerName, reference: Ref
     and every key: (LayerName, EventName) {
       if key.0 != name or event != key.1 { @events.row(key) == before.events.row(key) }
     }
+}
+
+// Whether each event that's new since `before` differs by more than letter case from the others on
+// its layer. Data from an earlier version may have two spellings already.
+spec fn Desk.adds_no_spelling(self, before: Desk) -> Bool {
+  every name: LayerName, started: EventName, other: EventName {
+    if before.events.row((name, started)) is none
+        and @events.row((name, started)) is not none
+        and @events.row((name, other)) is not none
+        and started.equals_no_case_ascii(other) {
+      started == other
+    }
+  }
 }
 
 pub fn Desk.show(self, name: LayerName) -> Receipt {

@@ -1015,10 +1015,10 @@ fn random_step() -> Step {
   reference = model.Claim.all[Sim.below(3)]
   match Sim.below(8) {
     0 => :show(:cat)
-    1 => :show_event(:cat, model.EventName.all[Sim.below(2)])
+    1 => :show_event(:cat, model.EventName.all[Sim.below(3)])
     2 => :list_events(:cat, none)
     3 | 4 => :undo(:cat, reference)
-    else => :post(:cat, reference, 7 + Sim.below(2), model.EventName.all.get(Sim.below(3)))
+    else => :post(:cat, reference, 7 + Sim.below(2), model.EventName.all.get(Sim.below(4)))
   }
 }
 

@@ -4,9 +4,15 @@
 // There are few of each, and the amounts are small, so that generated steps often meet.
 pub type Name = cat | marine
 pub type Claim = storm | flood | quake | fire | hail
-pub type EventName = storm | ana  // One is also a reference, and has nothing to do with it.
 pub type Loss = Int where 1 <= it <= 20
 pub type Cap = Int where 1 <= it <= 15
+
+// One is also a reference, and has nothing to do with it. Two are the same word.
+pub table EventName | spelling: Str | word: Str {
+  storm             | "storm"       | "storm"
+  ana               | "ana"         | "ana"
+  capital_ana       | "Ana"         | "ana"
+}
 
 pub data Terms { retention: Int, limit: Int, reinstatements: Int, percent: Int, cap: Cap? = none }
   where 0 <= retention <= 3 and 1 <= limit <= 9 and 0 <= reinstatements <= 3 and 0 <= percent <= 100
@@ -25,9 +31,10 @@ pub fn Step.line(self) -> Text {
       "LOAD {name} {terms.retention} {terms.limit} {terms.reinstatements} {terms.percent}%"
         + field("cap", terms.cap)
     :show(name) => "SHOW {name}"
-    :show_event(name, event) => "SHOW {name} event={event}"
-    :list_events(name, after) => "EVENTS {name}" + field("after", after)
-    :post(name, reference, loss, event) => "POST {name} {reference} {loss}" + field("event", event)
+    :show_event(name, event) => "SHOW {name} event={event.spelling}"
+    :list_events(name, after) => "EVENTS {name}" + field("after", after?.spelling)
+    :post(name, reference, loss, event) =>
+      "POST {name} {reference} {loss}" + field("event", event?.spelling)
     :undo(name, reference) => "REVERSE {name} {reference}"
   }
 }
@@ -108,6 +115,10 @@ fn Layer.payments_on(self, event: EventName?) -> List<Posting> {
   @postings.values().filter(it => event is not none and it.event == event and not it.is_reversed)
 }
 
+fn Layer.standing_events(self) -> List<EventName> {
+  EventName.all.filter(event => not @payments_on(event).is_empty())
+}
+
 fn Layer.post(edit self, reference: Claim, loss: Int, event: EventName?) -> Text {
   if @postings.get(reference) is some(posting) {
     if posting.is_reversed { return "ERR reversed" }
@@ -117,6 +128,10 @@ fn Layer.post(edit self, reference: Claim, loss: Int, event: EventName?) -> Text
 
   cover_before = @cover
   earlier = @payments_on(event)
+  if earlier.is_empty() and @standing_events().any(other => other.word == event?.word) {
+    return "ERR similar_event"
+  }
+
   var retained = 0, within = 0, past = 0, reinstated = 0, uncovered = 0, over_cap = 0
   for cent in 1..=loss {
     if earlier.sum(it => it.retained) + retained < @terms.retention {
@@ -184,9 +199,8 @@ fn Layer.show_event(self, event: EventName) -> Text {
 
 fn Layer.list_events(self, after: EventName?) -> Text {
   var line: Text = "OK"
-  for event in [EventName.ana, EventName.storm] {
-    is_later = after is not some(last_seen) or event.name > last_seen.name
-    if is_later and not @payments_on(event).is_empty() { line.add(" {event}") }
+  for spelling in @standing_events().map(event => event.spelling).sorted() {
+    if after is not some(last_seen) or spelling > last_seen.spelling { line.add(" {spelling}") }
   }
 
   line
@@ -199,7 +213,7 @@ fn Layer.capacity(self) -> Int {
 fn Layer.receipt(self, posting: Posting) -> Text {
   event = posting.event else return "{posting.split} {@describe()}"
   payments = @payments_on(event)
-  "{posting.split} event={event} event_loss={payments.sum(it => it.loss)}"
+  "{posting.split} event={event.spelling} event_loss={payments.sum(it => it.loss)}"
     + " event_paid={payments.sum(it => it.paid)} {@describe()}"
 }
 
