@@ -32,6 +32,7 @@
 12. Reversing an older entry leaves capacity, total premium and every other entry's split as they
     were.
 13. A reversed entry never comes back, as the latest or in its event's totals.
+14. No posting starts an event that differs only in letter case from a standing one on its layer.
 
 ## Other rules
 - A role covers every layer. So any handler can reverse a colleague's entry, and a broker sees any
@@ -47,11 +48,14 @@
 - A reversed reference can't be used again on that layer, so a correction needs a new one. A
   `POST` under it gets `ERR reversed`, whatever its amount or event.
 - Once all of an event's payments are reversed, its name can be used again, and it starts afresh.
-- A `POST` under a reference that's in use never gets `ERR event_too_large`, since it isn't new.
+- A `POST` under a reference that's in use never gets `ERR event_too_large` or
+  `ERR similar_event`, since it isn't new.
+- Two spellings of an event that an earlier version saved both take payments, each with its own
+  retention and cap. Once all of one's payments are reversed, it's refused while the other stands.
 - A line with a word too many gets `ERR wrong_arguments`, whatever else is wrong with its arguments.
 - A layer can't be amended or removed. One that was loaded wrongly has to be loaded under a new
   name.
-- Commands, names, references and events are case-sensitive.
+- Commands, names, references and events are case-sensitive, apart from rule 14.
 - The connection is closed after a failed sign-in, an unknown command, an empty line or a line of
   over 1,024 bytes. It's also closed after 30 seconds of silence before sign-in, or 30 minutes
   after.

@@ -70,10 +70,14 @@ cover as it stands when each arrives, so other events may come in between. On th
 | `POST wind p3 900 event=ana` | `paid=700 uncovered=200`, and `over_cap=200` |
 | `EVENTS wind` | `OK ana` |
 
-**Look for a colleague's name with `EVENTS` before you start an event.** `Ana` and `ana` are two
-events, and each bears the retention. If the reply has ten names, ask for more with `after=` and the
-last of them. An event belongs to one layer, and has nothing to do with a reference of the same
-name.
+**Look for a colleague's name with `EVENTS` before you start an event.** If the reply has ten names,
+ask for more with `after=` and the last of them. While `ana` has a standing payment, a posting that
+would start `Ana` on that layer gets `ERR similar_event`. But the desk can't know about any other
+misspelling, such as `anna`, or a name that you forgot to give. **Each of those is another event,
+with a retention and a cap of its own,** so one storm can then recover more than the cap.
+
+`SHOW` and `EVENTS` are case-sensitive. An event belongs to one layer, and has nothing to do with a
+reference of the same name.
 
 A posting can't be changed or moved to another event. Reverse it, and post it under a new reference.
 
@@ -190,7 +194,8 @@ backup.
 
 **Proved** of what each request does to the desk:
 - A new loss on a loaded layer is split by those rules and becomes the layer's latest entry, unless
-  its event's total loss would be over 10^15.
+  its event's total loss would be over 10^15, or it would start an event that differs only in letter
+  case from a standing one on that layer.
 - A reference is paid at most once on a layer. A repeat with the same amount and event gets the
   first split again, unless it was reversed.
 - The latest entry can always be reversed, and the newest one that still stands becomes the latest.
@@ -214,6 +219,7 @@ backup.
 - An event, named or not, bears the retention once at most, and never recovers more than the cap.
 - A named event's totals are the sums over its standing payments, and it's only kept while it has
   one.
+- No event is started that differs only in letter case from a standing one on its layer.
 - A reversed entry is never the latest.
 
 The first three are also checked as the desk runs, and a change that breaks one isn't saved.

@@ -6,6 +6,7 @@ import server/store
 import ./event { Event }
 import ./layer { Layer, Split, Terms }
 import ./refusal { Refusal }
+import ./spelling
 import ./units { Cents, EventName, LayerName, max_cents, PositiveCents, Reference }
 
 const events_per_reply = 10
@@ -144,6 +145,51 @@ fn Desk.named_event(self, name: LayerName, event: EventName?) -> NamedEvent? {
   claim if result is some(named) { named.totals == @totals(name, event) }
 
   NamedEvent { name: try event, totals: @totals(name, event) }
+}
+
+// The layer's first event in byte order that isn't before `from`.
+fn Desk.first_event_from(self, name: LayerName, from: EventName) -> EventName? {
+  claim if result is some(found) { @events.row((name, found)) is not none and from <= found }
+  claim every other: EventName {
+    if @events.row((name, other)) is not none and from <= other {
+      result is some(found) and found <= other
+    }
+  }
+
+  keys = @events.all().under(name).from((name, from)).limit(1).keys()
+  (_, found) = try keys.first()
+  found
+}
+
+// Whether a payment on `event` would start it beside another spelling of its name.
+//
+// An index would answer that in one step, but a desk that was filled without one has no memory for
+// it. So this skips through the layer's events, from each place where a spelling could be to the
+// next.
+fn Desk.has_similar_event(self, name: LayerName, event: EventName?) -> Bool {
+  claim result
+    == (event is some(named) and @events.row((name, named)) is none and any other: EventName {
+      @events.row((name, other)) is not none and other.equals_no_case_ascii(named)
+    })
+
+  event_name = event else return false
+  if @events.has((name, event_name)) { return false }
+
+  var next = spelling.first(event_name)
+  loop {
+    invariant next.equals_no_case_ascii(event_name)
+    invariant every other: EventName {
+      if @events.row((name, other)) is not none and other.equals_no_case_ascii(event_name) {
+        next <= other.bytes
+      }
+    }
+
+    text = next.utf8() else panic("a name is ASCII")
+    from = EventName.of(text) else panic("a name is valid in any letter case")
+    found = @first_event_from(name, from) else return false
+    if found.equals_no_case_ascii(event_name) { return true }
+    next = spelling.next_after(event_name, found) else return false
+  }
 }
 
 // The entry `from` if it hasn't been reversed, or else the newest one before it that hasn't. Later
@@ -319,14 +365,19 @@ pub fn Desk.post(
   spec is_new = (old @entries).row((name, reference)) is none
   spec event_loss = (old self).totals(name, event).loss()
   spec fits = event_loss + loss <= max_cents
+  spec is_similar = (old self).has_similar_event(name, event)
 
-  // A new loss on a loaded layer is accepted unless its event would be too large, and uses up just
-  // what its receipt says.
+  // A new loss on a loaded layer is accepted unless its event would be too large or a second
+  // spelling, and uses up just what its receipt says.
+  claim if is_new and is_similar and (old @accounts).row(name) is not none {
+    fails Refusal.similar_event
+  }
+
   claim if is_new and not fits and (old @accounts).row(name) is not none {
     fails Refusal.event_too_large
   }
 
-  claim if is_new and fits and (old @accounts).row(name) is some(was) {
+  claim if is_new and fits and not is_similar and (old @accounts).row(name) is some(was) {
     succeeds
       and not result.is_repeat
       and result.split is some(split)
@@ -336,7 +387,7 @@ pub fn Desk.post(
   }
 
   // Its receipt has the layer's split, and it's recorded with that split as the latest entry.
-  claim if is_new and fits and (old @accounts).row(name) is some(was) {
+  claim if is_new and fits and not is_similar and (old @accounts).row(name) is some(was) {
     spec split = was.layer.split_of(loss, event_loss)
     succeeds
       and result.split == split
@@ -398,6 +449,7 @@ pub fn Desk.post(
     }
   }
 
+  if @has_similar_event(name, event) { fail Refusal.similar_event }
   var totals = @totals(name, event)
   if loss > totals.room() { fail Refusal.event_too_large }
 
@@ -560,7 +612,7 @@ pub fn reversal_undoes_posting(
   if desk.entries.has((name, reference)) { return true }
 
   totals_before = desk.totals(name, event)
-  if loss > totals_before.room() { return true }
+  if loss > totals_before.room() or desk.has_similar_event(name, event) { return true }
 
   _ = desk.post(name, reference, loss, event)
   receipt = desk.reverse_entry(name, reference)

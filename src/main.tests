@@ -361,12 +361,12 @@ test "events are listed in byte order, and only for their own layer" {
       _ = ask("POST {name} first 1 event=of-{name}")
     }
 
-    for event in ["aa", "a_", "aA", "a0", "a/", "a.", "a-", "a", "Z"] {
+    for event in ["aa", "a_", "aB", "a0", "a/", "a.", "a-", "a", "Z"] {
       _ = ask("POST cat {event} 1 event={event}")
     }
 
-    expect ask("EVENTS cat") == "OK Z a a- a. a/ a0 aA a_ aa of-cat"
-    expect ask("EVENTS cat after=a") == "OK a- a. a/ a0 aA a_ aa of-cat"
+    expect ask("EVENTS cat") == "OK Z a a- a. a/ a0 aB a_ aa of-cat"
+    expect ask("EVENTS cat after=a") == "OK a- a. a/ a0 aB a_ aa of-cat"
     expect ask("EVENTS cat after=of") == "OK of-cat"
     expect ask("EVENTS cat after=z") == "OK"
     expect ask("EVENTS cat2 after=0") == "OK of-cat2"
@@ -974,6 +974,20 @@ test "handlers who pay on one event at once share its retention and its cap" {
     expect ask("SHOW wind event=ana")
       == "OK payments=3 loss=1800 retained=500 paid=1000 uncovered=300 premium=0"
         + " retention_left=0 can_pay=0"
+  })
+}
+
+test "of handlers who start one event at once in different letter cases, just one is paid" {
+  with_server(() => {
+    _ = ask("LOAD wind 500 1000 2 10% cap=1000")
+    sign_in_handlers(3)
+    names: List<Text> = ["ana", "Ana", "ANA"]
+    replies = simulate(only: [], () => {
+      tasks.map_index(3, i => send("handler-{i}", "POST wind p{i} 1500 event={names[i]}"))
+    })
+
+    expect replies.count(reply => reply == "ERR similar_event") == 2
+    expect ask("SHOW wind").contains(" capacity=2000 ")
   })
 }
 

@@ -13,9 +13,10 @@ pub type Refusal =
   | bad_rate
   | layer_exists  // A layer of that name has other terms, or another cap.
   | no_such_layer
-  | reference_used   // The layer has a loss of another amount or event under that reference.
-  | reversed         // That loss was reversed, so its correction needs a new reference.
+  | reference_used  // The layer has a loss of another amount or event under that reference.
+  | reversed  // That loss was reversed, so its correction needs a new reference.
   | event_too_large  // The event's total loss would be over 10^15.
-  | no_such_event    // The layer has no standing payment on that event.
+  | similar_event  // It would start an event that differs from a standing one only in letter case.
+  | no_such_event  // The layer has no standing payment on that event.
   | no_such_entry
   | not_latest  // It's an older entry that paid something, or whose event needs its retention.
