@@ -721,6 +721,25 @@ test "two spellings that were saved both take payments, but a third is refused" 
   })
 }
 
+// The journal after the program of 52e5047 took `LOAD fire 500 1000 1 10%`, posted `a` 900, `b` 300
+// and `c` 1300, and reversed `b`, and then the program of 8a010c5 reversed `c`.
+const reversed_latest_journal = embed "../test/reversed-latest/"
+
+const fire_after_a = "limit_left=600 reinstatements_left=1 capacity=1600 total_premium=0 latest=a"
+
+test "a reversed entry that an earlier version left as the latest gives way to a standing one" {
+  with_server(() => {
+    start_on(reversed_latest_journal)
+    expect ask_as_broker("SHOW fire") == "OK {fire_after_a}"
+
+    repeat = ask("REVERSE fire b")
+    expect repeat.starts_with("ALREADY ") and repeat.ends_with(fire_after_a)
+    expect ask("REVERSE fire a")
+      == "OK retained=500 paid=400 uncovered=0 within_limit=400 past_limit=0 reinstated=0 premium=0"
+        + " limit_left=1000 reinstatements_left=1 capacity=2000 total_premium=0"
+  })
+}
+
 // ## Signing in
 
 test "nothing runs without a token for the role that's named" {
