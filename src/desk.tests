@@ -1,4 +1,5 @@
 // These tests break each of `Desk.rules` on purpose, which requests never do.
+import server/rules
 
 const terms = Terms { retention: 100, limit: 1000, reinstatements: 2, rate: 10 }
 const storm: (LayerName, Reference) = ("cat", "storm")
@@ -82,5 +83,24 @@ test "a similar event is found among any others, even ones that are similar to e
         expect not desk.has_similar_event(other_layer, EventName.of(asked))
       }
     }
+  }
+}
+
+// Reverses every layer's latest entry as the program of 8a010c5 did, which knew nothing of older
+// entries that were reversed. None of them may name an event.
+pub fn reverse_as_earlier_version(folder: Path) {
+  with saved_state.Store = database.open_in(folder) {
+    database.change(rules.no_caller(), (desk, tx) => {
+      tx.skip_proof()
+      for name in desk.accounts.all().keys() {
+        var account = desk.account(name)
+        reference = account.latest else continue
+        entry = desk.entries.get((name, reference)) else panic("an entry is never removed")
+        account.layer.take_back(entry.split)
+        account.latest = entry.previous
+        desk.entries.put((name, reference), Entry { ..entry, is_reversed: true })
+        desk.accounts.put(name, account)
+      }
+    })
   }
 }

@@ -21,8 +21,14 @@ fn with_server(scenario: fn()) {
       "HANDLERS=hal:secret-of-the-handler",
       "BROKERS=bea:secret-of-the-broker",
     ],
+    other_programs: run_earlier_version,
     scenario,
   )
+}
+
+fn run_earlier_version(_name: Str) -> u8 {
+  desk.reverse_as_earlier_version("data") catch _ { return 1 }
+  0
 }
 
 // Sends a request on the named connection, which stays open. Returns the reply, which is empty if
@@ -737,6 +743,40 @@ test "a reversed entry that an earlier version left as the latest gives way to a
     expect ask("REVERSE fire a")
       == "OK retained=500 paid=400 uncovered=0 within_limit=400 past_limit=0 reinstated=0 premium=0"
         + " limit_left=1000 reinstatements_left=1 capacity=2000 total_premium=0"
+  })
+}
+
+test "whatever an earlier version's reversals leave, every reply is the one that the model gives" (
+  terms: model.Terms,
+  postings: [(model.Name, SmallLoss, model.EventName?, Bool); 4],
+  later_steps: List<Step>,
+) {
+  // With this retention, most of the small losses pay nothing, and can be reversed out of turn.
+  var steps = model.Name.all.map(name => Step.load(name, model.Terms { ..terms, retention: 3 }))
+  for i, (name, loss, event, _) in postings {
+    steps.push(:post(name, model.Claim.all[i], loss, event))
+  }
+
+  for name in model.Name.all { steps.push(:post(name, :hail, 5, none)) }
+  for i, (name, _, _, is_kept) in postings {
+    if not is_kept { steps.push(:undo(name, model.Claim.all[i])) }
+  }
+
+  var checks = model.Name.all.map(name => Step.show(name)) + later_steps
+  for reference in reverse model.Claim.all {
+    checks += model.Name.all.map(name => Step.undo(name, reference))
+  }
+
+  with_server(() => {
+    var expected = Model {}
+    for step in steps { expect ask(step.line()) == expected.apply(step) }
+
+    kill()
+    expect run_command("", program: "earlier").exit_code == 0
+    for name in model.Name.all { _ = expected.apply(:undo(name, :hail)) }
+
+    start([])
+    for step in checks { expect ask(step.line()) == expected.apply(step) }
   })
 }
 
