@@ -31,7 +31,8 @@
     and premium as one payment of their sum.
 12. Reversing an older entry leaves capacity, total premium and every other entry's split as they
     were.
-13. A reversed entry never comes back, as the latest or in its event's totals.
+13. A reversed entry never comes back, as the latest or in its event's totals, whichever version
+    wrote the data.
 14. No posting starts an event that differs only in letter case from a standing one on its layer.
 
 ## Other rules

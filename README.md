@@ -25,7 +25,8 @@ that's set, as in `STET_MEMORY=2G`.
 
 Data from before events and caps opens as it is. Once they've been used, that older program won't
 start on it. Don't go back to an earlier program once an older entry has been reversed, either. It
-would start, but could make that entry the latest.
+would start, but could make that entry the latest. If it has, this version puts that right before it
+listens, and logs the layer's name. It doesn't start if it can't save the correction.
 
 In another bash shell, load a layer of $10 in excess of $1, with two reinstatements at 10%, and post
 two losses:
@@ -224,9 +225,14 @@ backup.
 
 The first three are also checked as the desk runs, and a change that breaks one isn't saved.
 
+**Proved** of the data at startup, whichever version wrote it: every layer whose latest entry has
+been reversed is found. Correcting one makes its newest standing entry the latest, and changes
+nothing else. That each is corrected and saved is only tested.
+
 **Proved** of a connection:
 - A `LOAD` is only carried out once an underwriter's token has been accepted on it, and a `POST` or
-  a `REVERSE` once a handler's has. No other code uses the store's `change` or `write` to save data.
+  a `REVERSE` once a handler's has. The only other code that uses the store's `change` or `write` is
+  the correction at startup.
 - A request is only carried out when its whole line has arrived, and with the arguments that were
   read from that line.
 
@@ -234,7 +240,7 @@ The first three are also checked as the desk runs, and a change that breaks one 
 tested.
 
 **Where the proofs stop:**
-- **They take saved data on trust,** since it isn't audited at startup. The rules about reversals,
+- **They take saved data on trust,** apart from that check at startup. The rules about reversals,
   named events and a layer's sums are proved for a desk that started empty and was only changed by
   this version. For data that an earlier version wrote, they're only tested, and going back to an
   earlier version can break them.

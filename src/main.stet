@@ -17,12 +17,12 @@ import ./desk { database }
 import ./owner { Requests }
 import ./talk
 
-// There's one way to `database.change`, so later code can't call it without a check of the role.
+// A request has one way to `database.change`, so later code can't skip the check of its role.
 claim never uses talk.respond except [talk.handle_connection]
 claim never uses owner.ask except [talk.respond]
 claim never uses mailbox.call except [owner.ask]
 claim never uses owner.carry_out except [owner.serve]
-claim never uses saved_state.Database.change except [owner.carry_out]
+claim never uses saved_state.Database.change except [owner.carry_out, owner.restore_latest_entries]
 claim never uses saved_state.Database.write  // This is how an HTTP route would change the desk.
 
 data Options is cli.Cli {
@@ -46,11 +46,14 @@ fn run_listener(address: net.Address, tokens: access.Tokens) {
 }
 
 fn main() {
+  claim before run_listener(_, _) { owner.restore_latest_entries returned _ }
+
   system.private_file_modes()  // so that this machine's other users can't read what it saves
   options = cli.read<Options>("treaty-desk")
   tokens = access.read_tokens()
   folder: Path = options.data?.path() else "data"
   with saved_state.Store = database.open_in(folder) {
+    owner.restore_latest_entries()
     database.upkeep().run(() => run_listener(options.listen, tokens))
   }
 }

@@ -746,6 +746,15 @@ test "a reversed entry that an earlier version left as the latest gives way to a
   })
 }
 
+test "whatever fails as the desk starts on that data, it never gives the reversed entry" {
+  with_server(() => {
+    kill()
+    for (name, bytes) in reversed_latest_journal { write_file("data/{name}", bytes) }
+    simulate(() => start([]))
+    expect ask("SHOW fire") == "OK {fire_after_a}"
+  })
+}
+
 test "whatever an earlier version's reversals leave, every reply is the one that the model gives" (
   terms: model.Terms,
   postings: [(model.Name, SmallLoss, model.EventName?, Bool); 4],

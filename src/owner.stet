@@ -61,6 +61,26 @@ pub shared port Requests = mailbox.Mailbox<Request, Reply>
 // so do any other work on a request in `answer`, where the claims see it.
 pub fn serve() { mailbox.serve(Requests, answer) }
 
+// An earlier version may have left a reversed entry as a layer's latest, so call this before
+// serving.
+pub fn restore_latest_entries() {
+  // It's nobody's request, so it can't do the work of any role.
+  claim never uses Desk.load
+  claim never uses Desk.post
+  claim never uses Desk.reverse_entry
+
+  for name in database.state().layers_with_reversed_latest() {
+    database.change(rules.no_caller(), (state, tx) => {
+      tx.allow_when_full()
+      state.restore_latest(name)
+    })
+
+    Log.line(
+      "the latest entry of {name} had been reversed, so its newest standing one took its place"
+    )
+  }
+}
+
 // Waits in line for the owner's reply. A change is on disk by the time that it's `:done`.
 pub fn ask(request: Request) -> Reply {
   claim before mailbox.call<Request, Reply>(_, sent, _) { sent == request }
