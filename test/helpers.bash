@@ -42,3 +42,26 @@ pipeline() (
 )
 
 expect_equal() { [ "$1" = "$2" ] || fail "expected '$2' but got '$1'"; }
+
+kill_server() { kill -9 "$server"; wait "$server" 2> /dev/null || true; }
+
+# Starts the server with the memory limit $1, and succeeds once it says that it's listening. The
+# only other thing that it may do is to exit with 2, and say that it needs more memory.
+starts_with_memory() {
+  rm -f ready.txt
+  STET_MEMORY=$1 "$PROGRAM" --listen "127.0.0.1:$PORT" --data data > ready.txt 2> server.log &
+  server=$!
+  for _ in $(seq 2400); do
+    grep -qs listening ready.txt && return
+    kill -0 "$server" 2> /dev/null || break
+    sleep 0.05
+  done
+  kill -0 "$server" 2> /dev/null && fail "the server neither started nor exited at $1"
+
+  local status=0
+  wait "$server" || status=$?
+  expect_equal "$status" 2
+  expect_equal "$(cat ready.txt)" ""
+  grep -q 'needs more memory' server.log || fail "the server didn't ask for more memory at $1"
+  return 1
+}
