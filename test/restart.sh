@@ -1,0 +1,92 @@
+#!/bin/bash
+# Restarts full desks under lower and lower memory limits, until one is refused. A desk starts under
+# the limit that it was filled under, and loses nothing by being refused. Whenever it says that it's
+# listening, it answers everything and makes every reversal, with as many connections as it admits.
+source "$(dirname "$0")/helpers.bash"
+
+trap '' PIPE  # A write to a connection that was turned away mustn't end the script.
+long=$(printf '%064d' 0)
+
+# Counts the lines on standard input that match $1.
+count() { grep -c "$1" || true; }
+
+# Fills a new desk under a limit of $1 MB, kills it, and keeps its data in full/. It has $2 layers
+# whose rows will grow by as much as a reversal can make them.
+fill() {
+  rm -rf data full confirmed.txt
+  starts_with_memory "$1M"
+  seq -f 'cat-%g' "$2" > layers.txt
+  { echo "$long"; cat layers.txt; } | sed 's/.*/LOAD & 0 1000 0 0%/' \
+    | pipeline underwriter > /dev/null
+  sed "s/.*/POST & $long 5\nPOST & x 7/" layers.txt | pipeline handler > /dev/null
+
+  # The longest names fill the memory soonest. These are in no order, and have capitals.
+  for first in $(seq 1 2000 1000000); do
+    seq "$first" $((first + 1999)) \
+      | awk -v layer="$long" '{ name = sprintf("E%063d", $1 * 7919 % 1000003)
+                                print "POST", layer, name, 1, "event=" name }' > requests.txt
+    pipeline handler < requests.txt > replies.txt
+    grep -q '^OK ' replies.txt || break
+    paste requests.txt replies.txt | awk -F '\t' '$2 ~ /^OK / { print $1 }' >> confirmed.txt
+  done
+  expect_equal "$(sort -u replies.txt)" "ERR not_saved"
+  kill_server
+  mv data full
+}
+
+# Signs handlers in until the server is full. Each sends some requests, and doesn't read the replies.
+gather_crowd() {
+  crowd=()
+  requests=$(seq 100 | sed "s/.*/EVENTS $long/")
+  while true; do
+    exec {connection}<> "/dev/tcp/127.0.0.1/$PORT"
+    crowd+=($connection)
+    echo 'LOGIN handler secret-of-the-handler' >&$connection
+    read -r -t 20 reply <&$connection || fail "no reply to a sign-in at $limit MB"
+    [ "$reply" = OK ] || break
+    [ ${#crowd[@]} = 1 ] || echo "$requests" >&$connection
+  done
+  expect_equal "$reply" "ERR too_many_connections"
+  [ ${#crowd[@]} -gt "$limit" ] || fail "only ${#crowd[@]} connections at $limit MB"
+}
+
+# Sends standard input on the crowd's first connection, and expects each reply to match $1.
+expect_replies() {
+  cat > requests.txt
+  cat requests.txt >&"${crowd[0]}" &
+  timeout 60 head -n "$(wc -l < requests.txt)" <&"${crowd[0]}" > replies.txt || true
+  [ "$(count "$1" < replies.txt)" = "$(wc -l < requests.txt)" ] \
+    || fail "at $limit MB, '$(head -n 1 requests.txt)' got '$(grep -v -m 1 "$1" replies.txt)'"
+}
+
+expect_full_service() {
+  gather_crowd
+  sed 's/.*/REVERSE & x/' layers.txt | expect_replies "^OK .* capacity=995 .* latest=$long$"
+  printf '%s\n' 'SHOW cat-1' "EVENTS $long" | expect_replies '^OK '
+  printf '%s\n' "POST cat-1 $long 5" 'REVERSE cat-1 x' | expect_replies '^ALREADY '
+  for connection in "${crowd[@]}"; do exec {connection}>&-; done
+  if grep 'task stopped' server.log >&2; then fail "the server ran out of memory at $limit MB"; fi
+}
+
+# The arguments are the limit to fill the desk under, the step to lower it by, and how many layers.
+check_restarts() {
+  fill "$1" "$3"
+  for limit in $(seq "$1" "-$2" 16); do
+    rm -rf data
+    cp -r full data
+    starts_with_memory "${limit}M" || break
+    expect_full_service
+    kill_server
+  done
+
+  if starts_with_memory 16M; then fail "a desk that was filled at $1 MB started at 16"; fi
+  starts_with_memory "$1M" || fail "the server didn't start again at $1 MB"
+  expect_equal "$(pipeline handler < confirmed.txt | count '^ALREADY ')" "$(wc -l < confirmed.txt)"
+  kill_server
+  [ "$limit" != "$1" ] || fail "the server didn't start under the limit that it was filled under"
+}
+
+# Under a small limit, the room for connections runs out first. Under a larger one, it's the room
+# for reversals.
+check_restarts 28 1 3000
+check_restarts 64 2 1000
