@@ -123,7 +123,8 @@ fn carry_out(request: Request) -> Reply {
     :load(name, terms) => :done(add(state => state.load(name, terms)))
     :post(name, reference, loss, event) =>
       :done(add(state => state.post(name, reference, loss, event)))
-    :reverse_entry(name, reference) => :done(save(state => state.reverse_entry(name, reference)))
+    :reverse_entry(name, reference) =>
+      :done(save(is_reversal: true, state => state.reverse_entry(name, reference)))
   }
 }
 
@@ -134,7 +135,7 @@ fn add(change: pure fn(edit Desk) -> Receipt fails Refusal uses nothing) -> Rece
   kept = layers.checked_mul(bytes_kept_for_each_layer)?.checked_add(bytes_kept_for_server)
     else panic("the layers fit in memory")
   has_room = config.has_memory_for_growth(kept)
-  save(state => {
+  save(is_reversal: false, state => {
     receipt = change(edit state)
     if not has_room and not receipt.is_repeat { fail MemoryIsFull {} }
     receipt
@@ -142,15 +143,20 @@ fn add(change: pure fn(edit Desk) -> Receipt fails Refusal uses nothing) -> Rece
 }
 
 // Runs `change` on a draft of the desk, and waits until its edits are on disk. If it fails, they're
-// discarded.
+// discarded. A reversal may use the memory that the store refuses to other changes, since a desk
+// that has been restarted can be using some of that already.
 fn save(
+  is_reversal: Bool,
   change: pure fn(edit Desk) -> Receipt fails Refusal | MemoryIsFull uses nothing,
 ) -> Receipt {
-  database.change(rules.no_caller(), (state, _) => change(edit state))
+  database.change(rules.no_caller(), (state, tx) => {
+    if is_reversal { tx.allow_when_full() }
+    change(edit state)
+  })
 }
 
 fn reply_to_failure(failure: error.Error) -> Reply {
-  // The store has a memory limit of its own, which a desk can meet if it's restarted with less.
+  // The store has a memory limit of its own, which the desk's should keep it from meeting.
   line: LogLine = "can't carry out a request: {failure}"
   if failure.cause is :no_memory { log_lack_of_memory(line) } else { Log.line(line) }
   if failure.had_no_effect() { :not_saved } else { :outcome_unknown }
