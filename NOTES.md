@@ -34,6 +34,9 @@
 13. A reversed entry never comes back, as the latest or in its event's totals, whichever version
     wrote the data.
 14. No posting starts an event that differs only in letter case from a standing one on its layer.
+15. A desk that says it's listening answers `LOGIN`, `SHOW`, `EVENTS` and repeats, and never refuses a
+    reversal for lack of memory. If its limit is too small for that, it exits with 2, and loses
+    nothing.
 
 ## Other rules
 - A role covers every layer. So any handler can reverse a colleague's entry, and a broker sees any
@@ -69,7 +72,8 @@
   seconds. Private addresses aren't limited, and nor is a token of 16 bytes or more.
 - There's room for about 3 connections for each MB of the memory limit, if there are enough file
   descriptors. After that, a new one takes the place of one that hasn't sent its first line, or gets
-  `ERR too_many_connections`.
+  `ERR too_many_connections`. A desk that starts with little memory to spare may have room for only
+  a quarter as many.
 - Entries are kept for good, and in memory. Once 70% of that is used, less 4 MB and a little that's
   kept for each layer's reversals, new layers and losses get `ERR not_saved`. `SHOW`, `EVENTS`
   and `REVERSE` still work, however many connect, and a repeated request still gets `ALREADY`.

@@ -36,11 +36,14 @@ fill() {
 
 copy_full_desk() { rm -rf data; cp -r full data; }
 
+# Connections take memory from the store too, so this has as many as the server admits.
 expect_mistake_is_reversed() {
   split="retained=500 paid=800 uncovered=0 within_limit=600 past_limit=200 reinstated=200 premium=20"
   cover="limit_left=600 reinstatements_left=1 capacity=1600 total_premium=0"
-  expect_equal "$(echo 'REVERSE fire oops' | session handler)" \
+  gather_crowd 'SHOW cat'
+  expect_equal "$(echo 'REVERSE fire oops' | pipeline_in_crowd)" \
     "OK $split $cover latest=claim-2027-000123/instalment-1"
+  dismiss_crowd
 }
 
 fill 32M

@@ -14,6 +14,7 @@ import server/mailbox
 import server/saved_state
 import ./access
 import ./desk { database }
+import ./memory
 import ./owner { Requests }
 import ./talk
 
@@ -30,12 +31,12 @@ data Options is cli.Cli {
   data: cli.File?,      // the folder that holds the layers (data by default)
 }
 
-fn run_listener(address: net.Address, tokens: access.Tokens) {
+fn run_listener(address: net.Address, tokens: access.Tokens, limits: listener.Options) {
   with Requests = mailbox.new() {
     has_listened = listener.serve(
       address.host,
       address.port,
-      talk.options,
+      limits,
       port => Console.line("listening on {address.line_with_port(port)}"),
       connection => talk.handle_connection(edit connection, tokens),
       talk.send_goodbye,
@@ -45,15 +46,38 @@ fn run_listener(address: net.Address, tokens: access.Tokens) {
   }
 }
 
+// The listener's settings, or none if there's too little memory to serve the data. With
+// `may_admit_fewer`, room for a quarter of the usual connections is enough.
+fn limits_that_fit(may_admit_fewer: Bool) -> listener.Options? {
+  usual = talk.options.effective_max_connections()
+  that_fit = memory.connections_that_fit(database.state().most_growth_by_reversals())
+  if that_fit >= usual { return talk.options }
+  if not may_admit_fewer or that_fit <= usual / 4 { return none }
+  listener.Options { ..talk.options, max_connections: that_fit }
+}
+
 fn main() {
-  claim before run_listener(_, _) { owner.restore_latest_entries returned _ }
+  claim before run_listener(_, _, _) { owner.restore_latest_entries returned _ }
 
   system.private_file_modes()  // so that this machine's other users can't read what it saves
   options = cli.read<Options>("treaty-desk")
   tokens = access.read_tokens()
   folder: Path = options.data?.path() else "data"
-  with saved_state.Store = database.open_in(folder) {
-    owner.restore_latest_entries()
-    database.upkeep().run(() => run_listener(options.listen, tokens))
+
+  // Replaying a journal can take far more memory than its rows need. So a desk that's short
+  // rewrites the journal with just the rows, and reads that, before it settles for less or gives
+  // up.
+  for is_compacted in [false, true] {
+    with saved_state.Store = database.open_in(folder) {
+      if limits_that_fit(may_admit_fewer: is_compacted) is some(limits) {
+        owner.restore_latest_entries()
+        return database.upkeep().run(() => run_listener(options.listen, tokens, limits))
+      }
+
+      if is_compacted { fail memory.too_little() }
+      Log.line("memory is short, so the journal is being compacted and read again")
+      database.erase_removed_data() catch e { Log.line("can't compact the journal: {e}") }
+      database.close()
+    }
   }
 }

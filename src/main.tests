@@ -1,6 +1,7 @@
 // These tests run the real main on a simulated network, disk and clock.
 import concurrency_check
 import net
+import runtime
 import sim
 import tasks
 import server/scenarios {
@@ -1008,6 +1009,26 @@ test "one person may hold two roles, with a token for each" {
     sign_in("posting", "handler")
     sign_in("loading", "underwriter")
     expect refusal_of_login("LOGIN handler secret-of-the-underwriter") == "ERR bad_login\n"
+  })
+}
+
+// ## Too little memory
+
+// A simulated desk has no real limit. test/restart.sh finds where a built one's is.
+test "a desk that's short of memory exits with 2 before it listens, and loses nothing" {
+  with_server(() => {
+    load_cat()
+    confirmed = ask("POST cat storm 800")
+    if each(false, true) { kill() } else { send_sigterm() }
+
+    runtime.simulate_memory_shortage(true)
+    ended = run_command("--listen 127.0.0.1:8090")
+    expect ended.exit_code == 2 and ended.stdout.is_empty()
+    expect ended.stderr.contains("needs more memory")
+
+    runtime.simulate_memory_shortage(false)
+    start([])
+    expect ask("POST cat storm 800") == confirmed.replace("OK", "ALREADY")
   })
 }
 

@@ -3,6 +3,7 @@
 import net
 import server/listener
 import ./access { Role }
+import ./memory
 import ./owner { Reply }
 import ./protocol
 import ./refusal { Refusal }
@@ -12,7 +13,7 @@ const signed_in_idle_timeout = 30m
 
 // The listener admits as many connections as fit in half of the memory limit, but the desk may fill
 // 70% of it. A connection holds up to about 32 KB, so counting it five times keeps them to a tenth.
-const memory_per_connection = 5 * (32 << 10)
+const memory_per_connection = 5 * memory.bytes_per_connection
 
 pub const options: listener.Options = listener.Options {
   idle_timeout: 30s,

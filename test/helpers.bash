@@ -65,3 +65,29 @@ starts_with_memory() {
   grep -q 'needs more memory' server.log || fail "the server didn't ask for more memory at $1"
   return 1
 }
+
+# Signs handlers in until the server is full. Each but the first sends the line $1 a hundred times,
+# and doesn't read the replies.
+gather_crowd() {
+  trap '' PIPE  # A write to a connection that was turned away mustn't end the script.
+  crowd=()
+  requests=$(seq 100 | sed "s/.*/$1/")
+  while true; do
+    exec {connection}<> "/dev/tcp/127.0.0.1/$PORT"
+    crowd+=($connection)
+    echo 'LOGIN handler secret-of-the-handler' >&$connection
+    read -r -t 20 reply <&$connection || fail "no reply to a sign-in"
+    [ "$reply" = OK ] || break
+    [ ${#crowd[@]} = 1 ] || echo "$requests" >&$connection
+  done
+  expect_equal "$reply" "ERR too_many_connections"
+}
+
+# Like `pipeline`, on the crowd's first connection.
+pipeline_in_crowd() (
+  requests=$(cat)
+  cat <<< "$requests" >&"${crowd[0]}" &
+  timeout 120 head -n "$(wc -l <<< "$requests")" <&"${crowd[0]}"
+)
+
+dismiss_crowd() { for connection in "${crowd[@]}"; do exec {connection}>&-; done; }

@@ -4,7 +4,6 @@
 # listening, it answers everything and makes every reversal, with as many connections as it admits.
 source "$(dirname "$0")/helpers.bash"
 
-trap '' PIPE  # A write to a connection that was turned away mustn't end the script.
 long=$(printf '%064d' 0)
 
 # Counts the lines on standard input that match $1.
@@ -34,37 +33,21 @@ fill() {
   mv data full
 }
 
-# Signs handlers in until the server is full. Each sends some requests, and doesn't read the replies.
-gather_crowd() {
-  crowd=()
-  requests=$(seq 100 | sed "s/.*/EVENTS $long/")
-  while true; do
-    exec {connection}<> "/dev/tcp/127.0.0.1/$PORT"
-    crowd+=($connection)
-    echo 'LOGIN handler secret-of-the-handler' >&$connection
-    read -r -t 20 reply <&$connection || fail "no reply to a sign-in at $limit MB"
-    [ "$reply" = OK ] || break
-    [ ${#crowd[@]} = 1 ] || echo "$requests" >&$connection
-  done
-  expect_equal "$reply" "ERR too_many_connections"
-  [ ${#crowd[@]} -gt "$limit" ] || fail "only ${#crowd[@]} connections at $limit MB"
-}
-
-# Sends standard input on the crowd's first connection, and expects each reply to match $1.
+# Sends standard input from within the crowd, and expects each reply to match $1.
 expect_replies() {
   cat > requests.txt
-  cat requests.txt >&"${crowd[0]}" &
-  timeout 60 head -n "$(wc -l < requests.txt)" <&"${crowd[0]}" > replies.txt || true
+  pipeline_in_crowd < requests.txt > replies.txt || true
   [ "$(count "$1" < replies.txt)" = "$(wc -l < requests.txt)" ] \
     || fail "at $limit MB, '$(head -n 1 requests.txt)' got '$(grep -v -m 1 "$1" replies.txt)'"
 }
 
 expect_full_service() {
-  gather_crowd
+  gather_crowd "EVENTS $long"
+  [ ${#crowd[@]} -gt $((limit * 3 / 4)) ] || fail "only ${#crowd[@]} connections at $limit MB"
   sed 's/.*/REVERSE & x/' layers.txt | expect_replies "^OK .* capacity=995 .* latest=$long$"
   printf '%s\n' 'SHOW cat-1' "EVENTS $long" | expect_replies '^OK '
   printf '%s\n' "POST cat-1 $long 5" 'REVERSE cat-1 x' | expect_replies '^ALREADY '
-  for connection in "${crowd[@]}"; do exec {connection}>&-; done
+  dismiss_crowd
   if grep 'task stopped' server.log >&2; then fail "the server ran out of memory at $limit MB"; fi
 }
 
@@ -88,5 +71,5 @@ check_restarts() {
 
 # Under a small limit, the room for connections runs out first. Under a larger one, it's the room
 # for reversals.
-check_restarts 28 1 3000
-check_restarts 64 2 1000
+check_restarts 24 1 3000
+check_restarts 48 2 1000
