@@ -1032,6 +1032,22 @@ test "a desk that's short of memory exits with 2 before it listens, and loses no
   })
 }
 
+test "whatever fails while a desk that's short of memory compacts its journal, it loses nothing" {
+  with_server(() => {
+    load_cat()
+    confirmed = ask("POST cat storm 800")
+    kill()
+
+    runtime.simulate_memory_shortage(true)
+    ended = simulate(() => run_command("--listen 127.0.0.1:8090"))
+    expect ended.stdout.is_empty()
+
+    runtime.simulate_memory_shortage(false)
+    start([])
+    expect ask("POST cat storm 800") == confirmed.replace("OK", "ALREADY")
+  })
+}
+
 // ## Several handlers at once
 
 test "handlers who post at once can't recover more than the layer has" {
