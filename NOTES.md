@@ -1,11 +1,10 @@
 # Notes
 
 ## Open questions
-- Should an older entry that paid nothing be reversible if it bore part of its event's retention,
-  and the event has since gone past the retention? The ticket says so, but the later splits can't
-  change, so the event would keep a recovery, or an uncovered part, without having borne its whole
-  retention. That breaks rules 2 and 11, so it gets `ERR not_latest` until the payments past the
-  retention are reversed. On a retention of 500, that's the first of two payments of 400.
+- Must a desk start under its old limit if a version before ac99e79 filled it? Those versions kept
+  less memory free, so their data may leave too little to keep rule 15, and the desk then exits with
+  2 until its limit is raised. That was so at 16M and 32M, and for the first release at 64M too.
+  Desks that were filled by any later version do start.
 
 ## Rules that must always hold
 1. Recoveries on a layer never exceed its limit times one plus its number of reinstatements.
@@ -21,7 +20,7 @@
 6. A loss that's sent again is never paid twice. One that the desk has confirmed is never forgotten,
    unless the disk loses or damages it. If the end of the journal is damaged, the desk sets that
    part aside, logs it and starts. A last record whose mark is intact isn't the end, so damage to it
-   makes the desk exit with 4.
+   makes the desk exit with 4. Whole records that vanish from the end may leave nothing in the log.
 7. Only an underwriter loads a layer, and only a claims handler posts or reverses a loss.
 8. A running desk has no token under 16 bytes, and no token that signs in to two roles. It exits
    with 2 rather than start with one.
@@ -34,9 +33,10 @@
 13. A reversed entry never comes back, as the latest or in its event's totals, whichever version
     wrote the data.
 14. No posting starts an event that differs only in letter case from a standing one on its layer.
-15. A desk that says it's listening answers `LOGIN`, `SHOW`, `EVENTS` and repeats, and never refuses a
-    reversal for lack of memory. If its limit is too small for that, it exits with 2, and loses
+15. A desk that says it's listening answers `LOGIN`, `SHOW`, `EVENTS` and repeats, and never refuses
+    a reversal for lack of memory. If its limit is too small for that, it exits with 2, and loses
     nothing.
+16. A desk starts under the limit that it was filled under, apart from the open question above.
 
 ## Other rules
 - A role covers every layer. So any handler can reverse a colleague's entry, and a broker sees any
@@ -46,7 +46,8 @@
   in that total, so equal losses can differ by a cent.
 - A loss that's wholly retained or uncovered is still an entry, and becomes the latest.
 - When the latest entry is reversed, the newest one that still stands becomes the latest.
-- An older entry can be reversed if it paid nothing, apart from the open question above.
+- An older entry can be reversed if it paid nothing. But one that bore some of its event's retention
+  gets `ERR not_latest` while a later payment on that event has anything paid or uncovered.
 - A split's `over_cap` is as of its posting. It isn't lowered when an older, uncovered payment on
   its event is reversed.
 - A reversed reference can't be used again on that layer, so a correction needs a new one. A
@@ -57,6 +58,7 @@
 - Two spellings of an event that an earlier version saved both take payments, each with its own
   retention and cap. Once all of one's payments are reversed, it's refused while the other stands.
 - A line with a word too many gets `ERR wrong_arguments`, whatever else is wrong with its arguments.
+- A missing data folder gives an empty desk and a warning, unless `DATA_THERE=1` is set.
 - A layer can't be amended or removed. One that was loaded wrongly has to be loaded under a new
   name.
 - Commands, names, references and events are case-sensitive, apart from rule 14.

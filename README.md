@@ -21,7 +21,7 @@ and the folder that `--data` names has all its state.
 After the first start, set `DATA_THERE=1`, and the desk won't start if its data is missing. Without
 that, a mistyped folder gives an empty desk, which would pay the same losses again. The desk makes
 no backups by itself (`stet doc BACKUPS`). Its memory limit is the machine's, or `STET_MEMORY` if
-that's set, as in `STET_MEMORY=2G`.
+that's set, as in `STET_MEMORY=2G` ([if it needs more](#if-it-needs-more-memory)).
 
 Data from before events and caps opens as it is. Once they've been used, that older program won't
 start on it. Don't go back to an earlier program once an older entry has been reversed, either. It
@@ -126,7 +126,9 @@ changes nothing.
 says nothing about an earlier try. src/refusal.stet lists the reasons for refusing a request.
 
 Reversing the latest entry passes over the reversed ones just before it, once. That takes about a
-second for each million of them, and other requests wait meanwhile.
+second for each million of them, and other requests wait meanwhile. Starting an event takes
+a few steps, however many the layer has. But it can take one for each event that begins with the
+same letters in another mix of cases, or a quarter of a second for 100,000 of those.
 
 The replies to `POST` and `REVERSE` give that entry's split:
 
@@ -159,6 +161,25 @@ They end with the layer's cover as it now stands, as do the replies to `LOAD` an
 | `loss`, `retained`, `paid`, `uncovered`, `premium` | Their totals |
 | `retention_left` | What the event has still to bear of the retention |
 | `can_pay` | The most that the layer could still pay on it, given its capacity, its cap and the limit on an event's total loss |
+
+## If it needs more memory
+The desk keeps every entry in memory. It stops taking new layers and losses at about 70% of its
+limit, and they get `ERR not_saved`. Everything else still works, including reversals, and it can be
+restarted under the same limit.
+
+If its limit is too small to serve its data, it exits with 2 before it listens, and says so:
+
+    error: the desk needs more memory for its 20 MB of data, so raise its limit (STET_MEMORY)
+
+Nothing is lost. **Start it again on the same folder, with a higher `STET_MEMORY`,** and give its
+machine or container at least that much. The limit that it was filled under is enough to start,
+unless [one of the first versions](NOTES.md#open-questions) filled it. Twice the size in that message,
+plus 8 MB, usually leaves room for new losses too. The desk has to read its data before it can tell,
+so in a container that's too small for even that, it's killed without the message.
+
+A nearly full desk may log `memory is short`, and rewrite its journal before it listens. That start
+takes longer, and needs disk space for another copy of the data. If memory is still short, the desk
+may admit as few as a quarter of its usual connections.
 
 ## If the journal is damaged
 The desk keeps one copy of each change, in a journal in its data folder. After a crash, damage
@@ -244,8 +265,8 @@ tested.
   named events and a layer's sums are proved for a desk that started empty and was only changed by
   this version. For data that an earlier version wrote, they're only tested, and going back to an
   earlier version can break them.
-- They don't say that a change gets saved. A full disk or memory can still refuse one, even a
-  reversal of the latest entry.
+- They don't say that a change gets saved, or anything about memory. A full disk can still refuse a
+  change, even a reversal of the latest entry.
 - They follow a request into the desk's queue, and from there to the desk. That the queue is joined
   to the desk, and that the client is sent the desk's answer, is only tested.
 - They take the library's store, queue, line reader and comparison of tokens on trust.
@@ -258,6 +279,8 @@ tested.
   that they'd have had without it. The model posts them all again to see.
 - That data from before events and caps opens, and gives the replies that it did. test/old-desk/ has
   a journal from then.
+- That data with two spellings of an event, or a reversed latest entry, gives the right replies.
+  test/two-spellings/ and test/reversed-latest/ have such journals.
 - That a confirmed `LOAD`, `POST` or `REVERSE` survives a crash, a power loss, a full disk or a
   failed sync, and that `ERR not_saved` changes nothing.
 - What happens when the journal is damaged, and that sending requests again restores a lost end.
@@ -269,3 +292,6 @@ tested.
   real minute, and is run by hand.
 - That `SHOW`, `EVENTS`, `REVERSE` and a repeated `POST` still work when memory is nearly full, even
   with as many connections as the server admits.
+- That a full desk starts under the limit that it was filled under. That under a lower one, it
+  either exits with 2 and loses nothing, or answers everything and makes every reversal. Its margins
+  for that were measured, on Linux. slow/restart.sh tries larger desks, and is run by hand.
