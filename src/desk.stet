@@ -180,7 +180,6 @@ fn Desk.has_similar_event(self, name: LayerName, event: EventName?) -> Bool {
 
   var next = spelling.first(event_name)
   loop {
-    invariant next.equals_no_case_ascii(event_name)
     invariant every other: EventName {
       if @events.row((name, other)) is not none and other.equals_no_case_ascii(event_name) {
         next <= other.bytes

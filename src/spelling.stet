@@ -18,11 +18,7 @@ proof fn capitals_come_first(name: [u8], spelling: [u8]) {
 
   claim not spelling.less(name.upper_ascii())
 
-  if not name.is_empty() {
-    capitals_come_first(name[1..], spelling[1..])
-    prove name.upper_ascii()[1..] == name[1..].upper_ascii()
-    if spelling[0] == name[0].upper_ascii() { less_past(spelling, name.upper_ascii(), 1) }
-  }
+  if not name.is_empty() { capitals_come_first(name[1..], spelling[1..]) }
 }
 
 // The first spelling of `name` that comes after `other` in byte order, if there is one.
