@@ -178,7 +178,7 @@ plus 8 MB, usually leaves room for new losses too. The desk has to read its data
 so in a container that's too small for even that, it's killed without the message.
 
 A nearly full desk may log `memory is short`, and rewrite its journal before it listens. That start
-takes longer, and needs disk space for another copy of the data. If memory is still short, the desk
+takes longer, and needs disk space for another copy of the data. With little memory to spare, the desk
 may admit as few as a quarter of its usual connections.
 
 ## If the journal is damaged

@@ -46,6 +46,12 @@ expect_mistake_is_reversed() {
   dismiss_crowd
 }
 
+fill 16M
+copy_full_desk
+starts_with_memory 16M || fail "the server didn't start again at 16M"
+expect_mistake_is_reversed
+kill_server
+
 fill 32M
 for limit in 24M 20M; do
   copy_full_desk

@@ -9,6 +9,7 @@ import cli
 import net
 import system
 import tasks
+import server/config
 import server/listener
 import server/mailbox
 import server/saved_state
@@ -46,13 +47,18 @@ fn run_listener(address: net.Address, tokens: access.Tokens, limits: listener.Op
   }
 }
 
-// The listener's settings, or none if there's too little memory to serve the data. With
-// `may_admit_fewer`, room for a quarter of the usual connections is enough.
-fn limits_that_fit(may_admit_fewer: Bool) -> listener.Options? {
+// The listener's settings, or none if there's too little memory to serve the data. Room for a
+// quarter of the usual connections is enough, unless compacting the journal might make room for
+// them all.
+fn limits_that_fit(is_compacted: Bool) -> listener.Options? {
   usual = talk.options.effective_max_connections()
   that_fit = memory.connections_that_fit(database.state().most_growth_by_reversals())
   if that_fit >= usual { return talk.options }
-  if not may_admit_fewer or that_fit <= usual / 4 { return none }
+  if that_fit <= usual / 4 { return none }
+
+  // If the data is below the mark where a desk stops growing, it's the program's code that's in the
+  // way. Reading the data again would only bring in more of that.
+  if not is_compacted and not config.has_memory_for_growth() { return none }
   listener.Options { ..talk.options, max_connections: that_fit }
 }
 
@@ -65,11 +71,10 @@ fn main() {
   folder: Path = options.data?.path() else "data"
 
   // Replaying a journal can take far more memory than its rows need. So a desk that's short
-  // rewrites the journal with just the rows, and reads that, before it settles for less or gives
-  // up.
+  // rewrites the journal with just the rows, and reads that, before it gives up.
   for is_compacted in [false, true] {
     with saved_state.Store = database.open_in(folder) {
-      if limits_that_fit(may_admit_fewer: is_compacted) is some(limits) {
+      if limits_that_fit(is_compacted) is some(limits) {
         owner.restore_latest_entries()
         return database.upkeep().run(() => run_listener(options.listen, tokens, limits))
       }
