@@ -172,10 +172,13 @@ If its limit is too small to serve its data, it exits with 2 before it listens, 
     error: the desk needs more memory for its 20 MB of data, so raise its limit (STET_MEMORY)
 
 Nothing is lost. **Start it again on the same folder, with a higher `STET_MEMORY`,** and give its
-machine or container at least that much. The limit that it was filled under is enough to start,
-unless [one of the first versions](NOTES.md#open-questions) filled it. Twice the size in that message,
-plus 8 MB, usually leaves room for new losses too. The desk has to read its data before it can tell,
-so in a container that's too small for even that, it's killed without the message.
+machine or container at least that much. Twice the size in that message, plus 8 MB, usually leaves
+room for new losses too. The desk has to read its data before it can tell, so in a container that's
+too small for even that, it's killed without the message.
+
+The limit that a desk was filled under is enough to start it, with one exception. Versions before
+commit ac99e79 kept less memory free, so data that one of them filled may get exit 2 under its old
+limit. It loses nothing, and the cure is a higher limit.
 
 A nearly full desk may log `memory is short`, and rewrite its journal before it listens. That start
 takes longer, and needs disk space for another copy of the data. With little memory to spare, the desk
