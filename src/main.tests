@@ -32,6 +32,30 @@ fn run_earlier_version(_name: Str) -> u8 {
   0
 }
 
+// Kills the desk, and replaces its journal.
+fn replace_journal(journal: [(Str, [u8])]) {
+  kill()
+  for (name, bytes) in journal { write_file("data/{name}", bytes) }
+}
+
+fn start_on(journal: [(Str, [u8])]) {
+  replace_journal(journal)
+  start([])
+}
+
+// The journal that the program from before events and caps wrote for `LOAD cat 100 1000 2 10%`,
+// `POST cat storm 800` and `POST cat flood 600`, without the zeros at its end.
+const old_journal = embed "../test/old-desk/"
+
+// Runs a scene on an empty desk, and again on `old_journal`, to show that old data takes today's
+// requests. So the scene has to leave the layer `cat` alone.
+fn with_new_or_old_data(scenario: fn()) {
+  with_server(() => {
+    if each(false, true) { start_on(old_journal) }
+    scenario()
+  })
+}
+
 // Sends a request on the named connection, which stays open. Returns the reply, which is empty if
 // there wasn't one.
 fn send(connection: Str, request: Str) -> Text {
@@ -61,6 +85,11 @@ fn ask_as(role: Str, request: Str) -> Text {
 fn ask(request: Str) -> Text { ask_as(role_for(request), request) }
 
 fn ask_as_broker(request: Str) -> Text { ask_as("broker", request) }
+
+// Sets the scene with requests that have to succeed.
+fn given(requests: [Str]) {
+  for request in requests { expect ask(request).starts_with("OK ") }
+}
 
 // The cover of "LOAD cat 100 1000 2 10%", before any loss.
 const untouched = "limit_left=1000 reinstatements_left=2 capacity=3000 total_premium=0"
@@ -318,6 +347,123 @@ test "a cap is one of a layer's terms, and a LOAD is only a repeat if it matches
   })
 }
 
+const three_payments_on_ana: [Str] = [
+  "LOAD wind 500 1000 2 10% cap=1000",
+  "POST wind p1 400 event=ana",
+  "POST wind p2 400 event=ana",
+  "POST wind p3 400 event=ana",
+]
+
+const ana_after_three_payments =
+  "OK payments=3 loss=1200 retained=500 paid=700 uncovered=0 premium=0 retention_left=0 can_pay=300"
+
+test "an event's instalments bear one retention" {
+  with_new_or_old_data(() => {
+    expect ask("LOAD wind 500 1000 2 10% cap=1000")
+      == "OK limit_left=1000 reinstatements_left=2 capacity=3000 total_premium=0 cap=1000"
+    expect ask("POST wind p1 400 event=ana").starts_with("OK retained=400 paid=0 uncovered=0 ")
+    expect ask("POST wind p2 400 event=ana")
+      == "OK retained=100 paid=300 uncovered=0"
+        + " within_limit=300 past_limit=0 reinstated=0 premium=0 over_cap=0"
+        + " event=ana event_loss=800 event_paid=300"
+        + " limit_left=700 reinstatements_left=2 capacity=2700 total_premium=0 cap=1000 latest=p2"
+    expect ask("POST wind p3 400 event=ana").starts_with("OK retained=0 paid=400 uncovered=0 ")
+    expect ask_as_broker("SHOW wind event=ana") == ana_after_three_payments
+  })
+}
+
+test "events interleave, and each stops at the cap" {
+  with_new_or_old_data(() => {
+    given(three_payments_on_ana)
+
+    expect ask("POST wind p4 900 event=Bea")
+      == "OK retained=500 paid=400 uncovered=0"
+        + " within_limit=300 past_limit=100 reinstated=100 premium=10 over_cap=0"
+        + " event=Bea event_loss=900 event_paid=400"
+        + " limit_left=900 reinstatements_left=1 capacity=1900 total_premium=10 cap=1000 latest=p4"
+    expect ask("POST wind p5 700 event=ana")
+      == "OK retained=0 paid=300 uncovered=400"
+        + " within_limit=300 past_limit=0 reinstated=300 premium=30 over_cap=400"
+        + " event=ana event_loss=1900 event_paid=1000"
+        + " limit_left=600 reinstatements_left=1 capacity=1600 total_premium=40 cap=1000 latest=p5"
+    expect ask("REVERSE wind p4") == "ERR not_latest"
+  })
+}
+
+test "repeats and the list of events survive a kill" {
+  with_new_or_old_data(() => {
+    given(three_payments_on_ana)
+    given(["POST wind p4 900 event=Bea", "POST wind p5 700 event=ana"])
+
+    kill()
+    start([])
+    expect ask("POST wind p2 400 event=ana")
+      == "ALREADY retained=100 paid=300 uncovered=0"
+        + " within_limit=300 past_limit=0 reinstated=0 premium=0 over_cap=0"
+        + " event=ana event_loss=1900 event_paid=1000"
+        + " limit_left=600 reinstatements_left=1 capacity=1600 total_premium=40 cap=1000 latest=p5"
+    expect ask("POST wind p2 400") == "ERR reference_used"
+    expect ask("POST wind p2 400 event=Bea") == "ERR reference_used"
+    expect ask("LOAD wind 500 1000 2 10%") == "ERR layer_exists"
+    expect ask_as_broker("EVENTS wind") == "OK Bea ana"
+    expect ask_as_broker("EVENTS wind after=C") == "OK ana"
+    expect ask_as_broker("EVENTS wind after=ana") == "OK"
+  })
+}
+
+test "reversals put events back as they were" {
+  with_new_or_old_data(() => {
+    given(three_payments_on_ana)
+    given(["POST wind p4 900 event=Bea", "POST wind p5 700 event=ana"])
+
+    expect ask("REVERSE wind p5").starts_with("OK ")
+    expect ask_as_broker("SHOW wind event=ana") == ana_after_three_payments
+    expect ask("REVERSE wind p4")
+      == "OK retained=500 paid=400 uncovered=0"
+        + " within_limit=300 past_limit=100 reinstated=100 premium=10 over_cap=0"
+        + " event=Bea event_loss=0 event_paid=0"
+        + " limit_left=300 reinstatements_left=2 capacity=2300 total_premium=0 cap=1000 latest=p3"
+    expect ask_as_broker("SHOW wind event=Bea") == "ERR no_such_event"
+    expect ask_as_broker("EVENTS wind") == "OK ana"
+  })
+}
+
+test "capacity can run out while an event is below the cap" {
+  with_new_or_old_data(() => {
+    given(three_payments_on_ana)
+    given(["POST wind p4 900 event=Bea", "POST wind p5 700 event=ana"])
+    given(["REVERSE wind p5", "REVERSE wind p4"])
+
+    expect ask("POST wind q1 4000")
+      == "OK retained=500 paid=1000 uncovered=2500"
+        + " within_limit=300 past_limit=700 reinstated=700 premium=70 over_cap=2500"
+        + " limit_left=300 reinstatements_left=1 capacity=1300 total_premium=70 cap=1000 latest=q1"
+    expect ask("POST wind q2 4000").starts_with("OK retained=500 paid=1000 ")
+    expect ask("POST wind p6 2000 event=Bea")
+      == "OK retained=500 paid=300 uncovered=1200"
+        + " within_limit=300 past_limit=0 reinstated=300 premium=30 over_cap=500"
+        + " event=Bea event_loss=2000 event_paid=300"
+        + " limit_left=0 reinstatements_left=0 capacity=0 total_premium=200 cap=1000 latest=p6"
+    expect ask_as_broker("SHOW wind event=ana").ends_with(" can_pay=0")
+  })
+}
+
+test "a malformed event or cap is refused, and changes nothing" {
+  with_new_or_old_data(() => {
+    given(["LOAD dam 100 1000 2 10%", "POST dam s3 800 event=storm"])
+
+    before = ask_as_broker("SHOW dam")
+    expect ask("POST dam s4 5 event=") == "ERR bad_event"
+    expect ask_as_broker("EVENTS dam after=_a") == "ERR bad_event"
+    expect ask("POST dam s4 5 storm") == "ERR wrong_arguments"
+    expect ask("POST dam s4 5 cap=5") == "ERR wrong_arguments"
+    expect ask("REVERSE dam s3 event=storm") == "ERR wrong_arguments"
+    expect ask("LOAD hail 0 100 0 0% cap=0") == "ERR bad_amount"
+    expect ask_as_broker("EVENTS hail") == "ERR no_such_layer"
+    expect ask_as_broker("SHOW dam") == before
+  })
+}
+
 test "an event belongs to one layer, and starts afresh once its payments are reversed" {
   with_server(() => {
     load_cat()
@@ -381,7 +527,128 @@ test "events are listed in byte order, and only for their own layer" {
   })
 }
 
+// ## Letter case
+
+test "a capital letter doesn't get round the cap" {
+  with_new_or_old_data(() => {
+    _ = ask("LOAD gale 500 1000 2 10% cap=1000")
+    _ = ask("POST gale a 1500 event=ana")
+    expect ask("POST gale b 1500 event=Ana") == "ERR similar_event"
+    expect ask_as_broker("SHOW gale")
+      == "OK limit_left=0 reinstatements_left=2 capacity=2000 total_premium=0 cap=1000 latest=a"
+    expect ask_as_broker("SHOW gale event=Ana") == "ERR no_such_event"
+    expect ask("POST gale a 1500 event=Ana") == "ERR reference_used"
+    expect ask("POST gale b 1500 event=ana")
+      == "OK retained=0 paid=0 uncovered=1500"
+        + " within_limit=0 past_limit=0 reinstated=0 premium=0 over_cap=1500"
+        + " event=ana event_loss=3000 event_paid=1000"
+        + " limit_left=0 reinstatements_left=2 capacity=2000 total_premium=0 cap=1000 latest=b"
+  })
+}
+
+test "only a standing event on the same layer is similar, even after a kill" {
+  with_new_or_old_data(() => {
+    given(["LOAD fire 500 1000 1 10%", "POST fire e 100 event=mill"])
+    given(["LOAD gale 500 1000 2 10% cap=1000", "POST gale a 1500 event=ana"])
+
+    kill()
+    start([])
+    expect ask("POST fire k 10 event=MILL") == "ERR similar_event"
+    expect ask("POST gale c 10 event=MILL").starts_with("OK ")
+    expect ask("POST gale d 10 event=mill") == "ERR similar_event"
+    _ = ask("REVERSE gale c")
+    expect ask("POST gale d 10 event=mill").starts_with("OK ")
+    expect ask("POST gale c 10 event=MILL") == "ERR reversed"
+    expect ask("POST gale e 10 event=Mill2").starts_with("OK ")
+    expect ask_as_broker("EVENTS gale") == "OK Mill2 ana mill"
+  })
+}
+
 // ## Reversing an older entry
+
+const b_reversed =
+  "retained=300 paid=0 uncovered=0 within_limit=0 past_limit=0 reinstated=0 premium=0"
+    + " limit_left=800 reinstatements_left=0 capacity=800 total_premium=20 latest=c"
+
+test "an older entry that paid nothing can be reversed" {
+  with_new_or_old_data(() => {
+    _ = ask("LOAD fire 500 1000 1 10%")
+    for posting in ["a 900", "b 300", "c 1300"] { _ = ask("POST fire {posting}") }
+    expect ask_as_broker("REVERSE fire b") == "ERR not_allowed"
+    expect ask("REVERSE fire b") == "OK {b_reversed}"
+    expect ask("REVERSE fire a") == "ERR not_latest"
+  })
+}
+
+test "an older entry stays reversed after a kill" {
+  with_new_or_old_data(() => {
+    given(["LOAD fire 500 1000 1 10%", "POST fire a 900", "POST fire b 300", "POST fire c 1300"])
+    given(["REVERSE fire b"])
+
+    kill()
+    start([])
+    expect ask("REVERSE fire b") == "ALREADY {b_reversed}"
+    expect ask("POST fire b 300") == "ERR reversed"
+    expect ask("REVERSE fire c")
+      == "OK retained=500 paid=800 uncovered=0"
+        + " within_limit=600 past_limit=200 reinstated=200 premium=20"
+        + " limit_left=600 reinstatements_left=1 capacity=1600 total_premium=0 latest=a"
+  })
+}
+
+test "an older entry leaves its event's totals, and the next payment bears its retention" {
+  with_new_or_old_data(() => {
+    given(["LOAD fire 500 1000 1 10%", "POST fire a 900"])
+
+    for posting in ["d 200 event=mill", "e 100 event=mill", "f 700 event=dock"] {
+      _ = ask("POST fire {posting}")
+    }
+
+    expect ask("REVERSE fire d")
+      == "OK retained=200 paid=0 uncovered=0 within_limit=0 past_limit=0 reinstated=0 premium=0"
+        + " event=mill event_loss=100 event_paid=0"
+        + " limit_left=400 reinstatements_left=1 capacity=1400 total_premium=0 latest=f"
+    expect ask_as_broker("SHOW fire event=mill")
+      == "OK payments=1 loss=100 retained=100 paid=0 uncovered=0 premium=0"
+        + " retention_left=400 can_pay=1400"
+    expect ask("POST fire g 450 event=mill").starts_with("OK retained=400 paid=50 ")
+  })
+}
+
+test "an event goes when its only payment is reversed from under later entries" {
+  with_new_or_old_data(() => {
+    given(["LOAD fire 500 1000 1 10%", "POST fire a 900"])
+    given(["POST fire d 200 event=mill", "POST fire e 100 event=mill"])
+    given(["POST fire f 700 event=dock", "REVERSE fire d", "POST fire g 450 event=mill"])
+
+    for posting in ["h 50 event=dokc", "i 500", "j 501"] { _ = ask("POST fire {posting}") }
+    for reference in ["h", "i"] {
+      reply = ask("REVERSE fire {reference}")
+      expect reply.starts_with("OK ") and reply.ends_with(" capacity=1349 total_premium=0 latest=j")
+    }
+
+    expect ask_as_broker("EVENTS fire") == "OK dock mill"
+    expect ask_as_broker("SHOW fire event=dokc") == "ERR no_such_event"
+    expect ask("REVERSE fire j")
+      == "OK retained=500 paid=1 uncovered=0 within_limit=1 past_limit=0 reinstated=0 premium=0"
+        + " limit_left=350 reinstatements_left=1 capacity=1350 total_premium=0 latest=g"
+  })
+}
+
+test "an older entry that a used-up layer left uncovered can be reversed" {
+  with_new_or_old_data(() => {
+    given(["LOAD wind 500 1000 2 10% cap=1000"])
+    for reference in ["p1", "p2", "p3"] { given(["POST wind {reference} 400 event=ana"]) }
+    given(["POST wind q1 4000", "POST wind q2 4000", "POST wind p6 2000 event=Bea"])
+
+    for posting in ["p7 250 event=ana", "q3 800"] { _ = ask("POST wind {posting}") }
+    expect ask("REVERSE wind p7")
+      == "OK retained=0 paid=0 uncovered=250 within_limit=0 past_limit=0 reinstated=0 premium=0"
+        + " over_cap=0 event=ana event_loss=1200 event_paid=700"
+        + " limit_left=0 reinstatements_left=0 capacity=0 total_premium=200 cap=1000 latest=q3"
+    expect ask("REVERSE wind p6") == "ERR not_latest"
+  })
+}
 
 test "an entry stays while its event has gone past the retention that it helped to bear" {
   with_server(() => {
@@ -472,17 +739,7 @@ test "postings and reversals in any order get the replies that the model gives" 
   expect_model_replies(steps + [Step.list_events(:cat, none)])
 }
 
-// ## A desk from before events and caps
-
-// The journal that the program of that time wrote for `LOAD cat 100 1000 2 10%`,
-// `POST cat storm 800` and `POST cat flood 600`, without the zeros at its end.
-const old_journal = embed "../test/old-desk/"
-
-fn start_on(journal: [(Str, [u8])]) {
-  kill()
-  for (name, bytes) in journal { write_file("data/{name}", bytes) }
-  start([])
-}
+// ## Data from earlier versions
 
 test "old entries are repeated and reversed as they were" {
   with_server(() => {
@@ -498,217 +755,25 @@ test "old entries are repeated and reversed as they were" {
   })
 }
 
-test "an old desk takes capped layers and events, and reverses older entries" {
+test "an old layer takes events" {
   with_server(() => {
     start_on(old_journal)
-    instalments_bear_one_retention()
-    events_interleave_and_meet_the_cap()
-    repeats_and_the_list_survive_a_kill()
-    reversals_put_events_back()
-    capacity_runs_out_below_the_cap()
-    an_old_layer_takes_events()
-    refusals_change_nothing()
-    an_older_entry_that_paid_nothing_is_reversed()
-    it_stays_reversed_after_a_kill()
-    it_leaves_its_events_totals()
-    an_event_goes_with_its_last_payment()
-    an_older_uncovered_entry_is_reversed()
-    a_capital_letter_does_not_get_round_the_cap()
-    only_a_standing_event_on_the_same_layer_is_similar()
+    expect ask_as_broker("SHOW cat")
+      == "OK limit_left=800 reinstatements_left=1 capacity=1800 total_premium=20 latest=flood"
+    expect ask_as_broker("EVENTS cat") == "OK"
+    expect ask("POST cat s2 60 event=storm")
+      == "OK retained=60 paid=0 uncovered=0"
+        + " within_limit=0 past_limit=0 reinstated=0 premium=0"
+        + " event=storm event_loss=60 event_paid=0"
+        + " limit_left=800 reinstatements_left=1 capacity=1800 total_premium=20 latest=s2"
+    expect ask_as_broker("SHOW cat event=storm")
+      == "OK payments=1 loss=60 retained=60 paid=0 uncovered=0 premium=0 retention_left=40 can_pay=1800"
+    expect ask("POST cat s3 999999999999941 event=storm") == "ERR event_too_large"
+    expect ask("POST cat s3 999999999999940 event=storm").starts_with("OK retained=40 paid=1800 ")
+    expect ask("POST cat s3 999999999999940 event=storm")
+      .starts_with("ALREADY retained=40 paid=1800 ")
   })
 }
-
-const ana_after_three_payments =
-  "OK payments=3 loss=1200 retained=500 paid=700 uncovered=0 premium=0 retention_left=0 can_pay=300"
-
-fn instalments_bear_one_retention() {
-  expect ask("LOAD wind 500 1000 2 10% cap=1000")
-    == "OK limit_left=1000 reinstatements_left=2 capacity=3000 total_premium=0 cap=1000"
-  expect ask("POST wind p1 400 event=ana").starts_with("OK retained=400 paid=0 uncovered=0 ")
-  expect ask("POST wind p2 400 event=ana")
-    == "OK retained=100 paid=300 uncovered=0"
-      + " within_limit=300 past_limit=0 reinstated=0 premium=0 over_cap=0"
-      + " event=ana event_loss=800 event_paid=300"
-      + " limit_left=700 reinstatements_left=2 capacity=2700 total_premium=0 cap=1000 latest=p2"
-  expect ask("POST wind p3 400 event=ana").starts_with("OK retained=0 paid=400 uncovered=0 ")
-  expect ask_as_broker("SHOW wind event=ana") == ana_after_three_payments
-}
-
-fn events_interleave_and_meet_the_cap() {
-  expect ask("POST wind p4 900 event=Bea")
-    == "OK retained=500 paid=400 uncovered=0"
-      + " within_limit=300 past_limit=100 reinstated=100 premium=10 over_cap=0"
-      + " event=Bea event_loss=900 event_paid=400"
-      + " limit_left=900 reinstatements_left=1 capacity=1900 total_premium=10 cap=1000 latest=p4"
-  expect ask("POST wind p5 700 event=ana")
-    == "OK retained=0 paid=300 uncovered=400"
-      + " within_limit=300 past_limit=0 reinstated=300 premium=30 over_cap=400"
-      + " event=ana event_loss=1900 event_paid=1000"
-      + " limit_left=600 reinstatements_left=1 capacity=1600 total_premium=40 cap=1000 latest=p5"
-  expect ask("REVERSE wind p4") == "ERR not_latest"
-}
-
-fn repeats_and_the_list_survive_a_kill() {
-  kill()
-  start([])
-  expect ask("POST wind p2 400 event=ana")
-    == "ALREADY retained=100 paid=300 uncovered=0"
-      + " within_limit=300 past_limit=0 reinstated=0 premium=0 over_cap=0"
-      + " event=ana event_loss=1900 event_paid=1000"
-      + " limit_left=600 reinstatements_left=1 capacity=1600 total_premium=40 cap=1000 latest=p5"
-  expect ask("POST wind p2 400") == "ERR reference_used"
-  expect ask("POST wind p2 400 event=Bea") == "ERR reference_used"
-  expect ask("LOAD wind 500 1000 2 10%") == "ERR layer_exists"
-  expect ask_as_broker("EVENTS wind") == "OK Bea ana"
-  expect ask_as_broker("EVENTS wind after=C") == "OK ana"
-  expect ask_as_broker("EVENTS wind after=ana") == "OK"
-}
-
-fn reversals_put_events_back() {
-  expect ask("REVERSE wind p5").starts_with("OK ")
-  expect ask_as_broker("SHOW wind event=ana") == ana_after_three_payments
-  expect ask("REVERSE wind p4")
-    == "OK retained=500 paid=400 uncovered=0"
-      + " within_limit=300 past_limit=100 reinstated=100 premium=10 over_cap=0"
-      + " event=Bea event_loss=0 event_paid=0"
-      + " limit_left=300 reinstatements_left=2 capacity=2300 total_premium=0 cap=1000 latest=p3"
-  expect ask_as_broker("SHOW wind event=Bea") == "ERR no_such_event"
-  expect ask_as_broker("EVENTS wind") == "OK ana"
-}
-
-fn capacity_runs_out_below_the_cap() {
-  expect ask("POST wind q1 4000")
-    == "OK retained=500 paid=1000 uncovered=2500"
-      + " within_limit=300 past_limit=700 reinstated=700 premium=70 over_cap=2500"
-      + " limit_left=300 reinstatements_left=1 capacity=1300 total_premium=70 cap=1000 latest=q1"
-  expect ask("POST wind q2 4000").starts_with("OK retained=500 paid=1000 ")
-  expect ask("POST wind p6 2000 event=Bea")
-    == "OK retained=500 paid=300 uncovered=1200"
-      + " within_limit=300 past_limit=0 reinstated=300 premium=30 over_cap=500"
-      + " event=Bea event_loss=2000 event_paid=300"
-      + " limit_left=0 reinstatements_left=0 capacity=0 total_premium=200 cap=1000 latest=p6"
-  expect ask_as_broker("SHOW wind event=ana").ends_with(" can_pay=0")
-}
-
-fn an_old_layer_takes_events() {
-  expect ask_as_broker("SHOW cat")
-    == "OK limit_left=800 reinstatements_left=1 capacity=1800 total_premium=20 latest=flood"
-  expect ask_as_broker("EVENTS cat") == "OK"
-  expect ask("POST cat s2 60 event=storm")
-    == "OK retained=60 paid=0 uncovered=0"
-      + " within_limit=0 past_limit=0 reinstated=0 premium=0"
-      + " event=storm event_loss=60 event_paid=0"
-      + " limit_left=800 reinstatements_left=1 capacity=1800 total_premium=20 latest=s2"
-  expect ask_as_broker("SHOW cat event=storm")
-    == "OK payments=1 loss=60 retained=60 paid=0 uncovered=0 premium=0 retention_left=40 can_pay=1800"
-  expect ask("POST cat s3 999999999999941 event=storm") == "ERR event_too_large"
-  expect ask("POST cat s3 999999999999940 event=storm").starts_with("OK retained=40 paid=1800 ")
-  expect ask("POST cat s3 999999999999940 event=storm")
-    .starts_with("ALREADY retained=40 paid=1800 ")
-}
-
-fn refusals_change_nothing() {
-  before = ask_as_broker("SHOW cat")
-  expect ask("POST cat s4 5 event=") == "ERR bad_event"
-  expect ask_as_broker("EVENTS cat after=_a") == "ERR bad_event"
-  expect ask("POST cat s4 5 storm") == "ERR wrong_arguments"
-  expect ask("POST cat s4 5 cap=5") == "ERR wrong_arguments"
-  expect ask("REVERSE cat s3 event=storm") == "ERR wrong_arguments"
-  expect ask("LOAD hail 0 100 0 0% cap=0") == "ERR bad_amount"
-  expect ask_as_broker("EVENTS hail") == "ERR no_such_layer"
-  expect ask_as_broker("SHOW cat") == before
-}
-
-const b_reversed =
-  "retained=300 paid=0 uncovered=0 within_limit=0 past_limit=0 reinstated=0 premium=0"
-    + " limit_left=800 reinstatements_left=0 capacity=800 total_premium=20 latest=c"
-
-fn an_older_entry_that_paid_nothing_is_reversed() {
-  _ = ask("LOAD fire 500 1000 1 10%")
-  for posting in ["a 900", "b 300", "c 1300"] { _ = ask("POST fire {posting}") }
-  expect ask_as_broker("REVERSE fire b") == "ERR not_allowed"
-  expect ask("REVERSE fire b") == "OK {b_reversed}"
-  expect ask("REVERSE fire a") == "ERR not_latest"
-}
-
-fn it_stays_reversed_after_a_kill() {
-  kill()
-  start([])
-  expect ask("REVERSE fire b") == "ALREADY {b_reversed}"
-  expect ask("POST fire b 300") == "ERR reversed"
-  expect ask("REVERSE fire c")
-    == "OK retained=500 paid=800 uncovered=0"
-      + " within_limit=600 past_limit=200 reinstated=200 premium=20"
-      + " limit_left=600 reinstatements_left=1 capacity=1600 total_premium=0 latest=a"
-}
-
-fn it_leaves_its_events_totals() {
-  for posting in ["d 200 event=mill", "e 100 event=mill", "f 700 event=dock"] {
-    _ = ask("POST fire {posting}")
-  }
-
-  expect ask("REVERSE fire d")
-    == "OK retained=200 paid=0 uncovered=0 within_limit=0 past_limit=0 reinstated=0 premium=0"
-      + " event=mill event_loss=100 event_paid=0"
-      + " limit_left=400 reinstatements_left=1 capacity=1400 total_premium=0 latest=f"
-  expect ask_as_broker("SHOW fire event=mill")
-    == "OK payments=1 loss=100 retained=100 paid=0 uncovered=0 premium=0"
-      + " retention_left=400 can_pay=1400"
-  expect ask("POST fire g 450 event=mill").starts_with("OK retained=400 paid=50 ")
-}
-
-fn an_event_goes_with_its_last_payment() {
-  for posting in ["h 50 event=dokc", "i 500", "j 501"] { _ = ask("POST fire {posting}") }
-  for reference in ["h", "i"] {
-    reply = ask("REVERSE fire {reference}")
-    expect reply.starts_with("OK ") and reply.ends_with(" capacity=1349 total_premium=0 latest=j")
-  }
-
-  expect ask_as_broker("EVENTS fire") == "OK dock mill"
-  expect ask_as_broker("SHOW fire event=dokc") == "ERR no_such_event"
-  expect ask("REVERSE fire j")
-    == "OK retained=500 paid=1 uncovered=0 within_limit=1 past_limit=0 reinstated=0 premium=0"
-      + " limit_left=350 reinstatements_left=1 capacity=1350 total_premium=0 latest=g"
-}
-
-fn an_older_uncovered_entry_is_reversed() {
-  for posting in ["p7 250 event=ana", "q3 800"] { _ = ask("POST wind {posting}") }
-  expect ask("REVERSE wind p7")
-    == "OK retained=0 paid=0 uncovered=250 within_limit=0 past_limit=0 reinstated=0 premium=0"
-      + " over_cap=0 event=ana event_loss=1200 event_paid=700"
-      + " limit_left=0 reinstatements_left=0 capacity=0 total_premium=200 cap=1000 latest=q3"
-  expect ask("REVERSE wind p6") == "ERR not_latest"
-}
-
-fn a_capital_letter_does_not_get_round_the_cap() {
-  _ = ask("LOAD gale 500 1000 2 10% cap=1000")
-  _ = ask("POST gale a 1500 event=ana")
-  expect ask("POST gale b 1500 event=Ana") == "ERR similar_event"
-  expect ask_as_broker("SHOW gale")
-    == "OK limit_left=0 reinstatements_left=2 capacity=2000 total_premium=0 cap=1000 latest=a"
-  expect ask_as_broker("SHOW gale event=Ana") == "ERR no_such_event"
-  expect ask("POST gale a 1500 event=Ana") == "ERR reference_used"
-  expect ask("POST gale b 1500 event=ana")
-    == "OK retained=0 paid=0 uncovered=1500"
-      + " within_limit=0 past_limit=0 reinstated=0 premium=0 over_cap=1500"
-      + " event=ana event_loss=3000 event_paid=1000"
-      + " limit_left=0 reinstatements_left=2 capacity=2000 total_premium=0 cap=1000 latest=b"
-}
-
-fn only_a_standing_event_on_the_same_layer_is_similar() {
-  kill()
-  start([])
-  expect ask("POST fire k 10 event=MILL") == "ERR similar_event"
-  expect ask("POST gale c 10 event=MILL").starts_with("OK ")
-  expect ask("POST gale d 10 event=mill") == "ERR similar_event"
-  _ = ask("REVERSE gale c")
-  expect ask("POST gale d 10 event=mill").starts_with("OK ")
-  expect ask("POST gale c 10 event=MILL") == "ERR reversed"
-  expect ask("POST gale e 10 event=Mill2").starts_with("OK ")
-  expect ask_as_broker("EVENTS gale") == "OK Mill2 ana mill"
-}
-
-// ## Data that today's version wouldn't write
 
 // The journal that the program of 52e5047 wrote for `LOAD gale 500 1000 2 10% cap=1000`,
 // `POST gale a 1500 event=ana` and `POST gale b 1500 event=Ana`.
@@ -749,8 +814,7 @@ test "a reversed entry that an earlier version left as the latest gives way to a
 
 test "whatever fails as the desk starts on that data, it never gives the reversed entry" {
   with_server(() => {
-    kill()
-    for (name, bytes) in reversed_latest_journal { write_file("data/{name}", bytes) }
+    replace_journal(reversed_latest_journal)
     simulate(() => start([]))
     expect ask("SHOW fire") == "OK {fire_after_a}"
   })
