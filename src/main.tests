@@ -12,7 +12,7 @@ import ./model { Model, Step }
 
 with scenarios
 
-fn with_server(scenario: fn()) {
+pub fn with_server(scenario: fn()) {
   scenarios.run(
     main,
     settings: [
@@ -33,23 +33,23 @@ fn run_earlier_version(_name: Str) -> u8 {
 }
 
 // Kills the desk, and replaces its journal.
-fn replace_journal(journal: [(Str, [u8])]) {
+pub fn replace_journal(journal: [(Str, [u8])]) {
   kill()
   for (name, bytes) in journal { write_file("data/{name}", bytes) }
 }
 
-fn start_on(journal: [(Str, [u8])]) {
+pub fn start_on(journal: [(Str, [u8])]) {
   replace_journal(journal)
   start([])
 }
 
 // The journal that the program from before events and caps wrote for `LOAD cat 100 1000 2 10%`,
 // `POST cat storm 800` and `POST cat flood 600`, without the zeros at its end.
-const old_journal = embed "../test/old-desk/"
+pub const old_journal = embed "../test/old-desk/"
 
 // Runs a scene on an empty desk, and again on `old_journal`, to show that old data takes today's
 // requests. So the scene has to leave the layer `cat` alone.
-fn with_new_or_old_data(scenario: fn()) {
+pub fn with_new_or_old_data(scenario: fn()) {
   with_server(() => {
     if each(false, true) { start_on(old_journal) }
     scenario()
@@ -58,19 +58,19 @@ fn with_new_or_old_data(scenario: fn()) {
 
 // Sends a request on the named connection, which stays open. Returns the reply, which is empty if
 // there wasn't one.
-fn send(connection: Str, request: Str) -> Text {
+pub fn send(connection: Str, request: Str) -> Text {
   write_bytes(connection, "{request}\n", 10s).bytes().utf8_lossy().trim_end()
 }
 
-fn sign_in(connection: Str, role: Str) {
+pub fn sign_in(connection: Str, role: Str) {
   expect send(connection, "LOGIN {role} secret-of-the-{role}") == "OK"
 }
 
-fn sign_in_handlers(count: Size) {
+pub fn sign_in_handlers(count: Size) {
   for i in 0..count { sign_in("handler-{i}", "handler") }
 }
 
-fn role_for(request: Str) -> Str {
+pub fn role_for(request: Str) -> Str {
   if request.starts_with("LOAD") { "underwriter" } else { "handler" }
 }
 
@@ -82,141 +82,19 @@ fn ask_as(role: Str, request: Str) -> Text {
   reply
 }
 
-fn ask(request: Str) -> Text { ask_as(role_for(request), request) }
+pub fn ask(request: Str) -> Text { ask_as(role_for(request), request) }
 
-fn ask_as_broker(request: Str) -> Text { ask_as("broker", request) }
+pub fn ask_as_broker(request: Str) -> Text { ask_as("broker", request) }
 
 // Sets the scene with requests that have to succeed.
-fn given(requests: [Str]) {
+pub fn given(requests: [Str]) {
   for request in requests { expect ask(request).starts_with("OK ") }
 }
 
 // The cover of "LOAD cat 100 1000 2 10%", before any loss.
-const untouched = "limit_left=1000 reinstatements_left=2 capacity=3000 total_premium=0"
+pub const untouched = "limit_left=1000 reinstatements_left=2 capacity=3000 total_premium=0"
 
-fn load_cat() { expect ask("LOAD cat 100 1000 2 10%") == "OK {untouched}" }
-
-test "a layer is loaded once, and its terms survive a power failure" {
-  with_server(() => {
-    expect ask("LOAD cat 100 1000 2 10%") == "OK {untouched}"
-
-    power_loss()
-    start([])
-    expect ask("LOAD cat 100 1000 2 10.0%") == "ALREADY {untouched}"
-    expect ask("LOAD cat 100 1000 3 10%") == "ERR layer_exists"
-  })
-}
-
-test "each reply lists the split, the premium and what's left" {
-  with_server(() => {
-    load_cat()
-    expect ask("POST cat storm 800")
-      == "OK retained=100 paid=700 uncovered=0"
-        + " within_limit=700 past_limit=0 reinstated=0 premium=0"
-        + " limit_left=300 reinstatements_left=2 capacity=2300 total_premium=0 latest=storm"
-    expect ask("POST cat flood 600")
-      == "OK retained=100 paid=500 uncovered=0"
-        + " within_limit=300 past_limit=200 reinstated=200 premium=20"
-        + " limit_left=800 reinstatements_left=1 capacity=1800 total_premium=20 latest=flood"
-    expect ask("SHOW cat")
-      == "OK limit_left=800 reinstatements_left=1 capacity=1800 total_premium=20 latest=flood"
-    expect ask("POST cat quake 2500")
-      == "OK retained=100 paid=1800 uncovered=600"
-        + " within_limit=800 past_limit=1000 reinstated=1800 premium=180"
-        + " limit_left=0 reinstatements_left=0 capacity=0 total_premium=200 latest=quake"
-  })
-}
-
-test "the examples that README.md gives an underwriter are right" {
-  with_server(() => {
-    for name in ["large", "later", "parts"] { _ = ask("LOAD {name} 100 1000 2 10%") }
-
-    expect ask("POST large quake 5000").starts_with("OK retained=100 paid=3000 uncovered=1900 ")
-
-    expect ask("POST later storm 1300").contains(" reinstated=200 premium=20 ")
-    expect ask("POST later flood 600")
-      .contains(" paid=500 uncovered=0 within_limit=500 past_limit=0 reinstated=500 premium=50 ")
-
-    for part in ["first", "second"] {
-      expect ask("POST parts {part} 400").starts_with("OK retained=100 paid=300 ")
-    }
-
-    _ = ask("POST parts third 400 event=ana")
-    expect ask("POST parts fourth 400 event=ana").contains(" event_paid=700 ")
-
-    _ = ask("LOAD capped 100 1000 2 10% cap=1000")
-    expect ask("POST capped quake 5000").starts_with("OK retained=100 paid=1000 uncovered=3900 ")
-  })
-}
-
-test "the example that README.md gives a handler is right" {
-  with_server(() => {
-    _ = ask("LOAD wind 500 1000 2 10% cap=1000")
-    expect ask("POST wind p1 400 event=ana").contains(" retained=400 paid=0 ")
-    expect ask("POST wind p2 400 event=ana").contains(" retained=100 paid=300 ")
-    expect ask("SHOW wind event=ana").ends_with(" retention_left=0 can_pay=700")
-
-    capped = ask("POST wind p3 900 event=ana")
-    expect capped.contains(" paid=700 uncovered=200 ") and capped.contains(" over_cap=200 ")
-    expect ask("EVENTS wind") == "OK ana"
-  })
-}
-
-test "a loss that's sent again is paid once, even after a power failure" {
-  with_server(() => {
-    load_cat()
-    first = ask("POST cat storm 1300")
-
-    power_loss()
-    start([])
-    expect ask("POST cat storm 1300") == first.replace("OK", "ALREADY")
-    expect ask("POST cat storm 1301") == "ERR reference_used"
-    expect ask("SHOW cat").contains(" capacity=1800 ")
-  })
-}
-
-test "entries are reversed from the latest back, and each restores what was there before it" {
-  with_server(() => {
-    load_cat()
-    _ = ask("POST cat storm 800")
-    before_flood = ask("SHOW cat")
-    _ = ask("POST cat flood 600")
-
-    expect ask("REVERSE cat storm") == "ERR not_latest"
-    expect ask("REVERSE cat quake") == "ERR no_such_entry"
-    expect ask("REVERSE cat flood")
-      == "OK retained=100 paid=500 uncovered=0"
-        + " within_limit=300 past_limit=200 reinstated=200 premium=20"
-        + " limit_left=300 reinstatements_left=2 capacity=2300 total_premium=0 latest=storm"
-    expect ask("SHOW cat") == before_flood
-
-    expect ask("REVERSE cat storm").starts_with("OK ")
-    expect ask("SHOW cat") == "OK {untouched}"
-  })
-}
-
-test "a reversal that's sent again takes back nothing more, and its loss can't be posted again" {
-  with_server(() => {
-    load_cat()
-    _ = ask("POST cat storm 800")
-    _ = ask("POST cat flood 600")
-    first = ask("REVERSE cat flood")
-
-    expect ask("REVERSE cat flood") == first.replace("OK", "ALREADY")
-    expect ask("POST cat flood 600") == "ERR reversed"
-    expect ask("SHOW cat").contains(" capacity=2300 ")
-  })
-}
-
-test "a layer that wasn't loaded has no cover" {
-  with_server(() => {
-    expect ask("SHOW cat") == "ERR no_such_layer"
-    expect ask("SHOW cat event=ana") == "ERR no_such_layer"
-    expect ask("EVENTS cat") == "ERR no_such_layer"
-    expect ask("POST cat storm 5") == "ERR no_such_layer"
-    expect ask("REVERSE cat storm") == "ERR no_such_layer"
-  })
-}
+pub fn load_cat() { expect ask("LOAD cat 100 1000 2 10%") == "OK {untouched}" }
 
 test "a line that isn't a command closes the connection, and the lines after it aren't run" {
   with_server(() => {
@@ -325,398 +203,6 @@ test "a run of losses can be reversed to the start" (
   for reference in reverse model.Claim.all { steps += questions + [Step.undo(:cat, reference)] }
 
   expect_model_replies(steps + questions)
-}
-
-// ## Events and the cap
-
-test "a cap is one of a layer's terms, and a LOAD is only a repeat if it matches" {
-  with_server(() => {
-    load_cat()
-    expect ask("LOAD wind 100 1000 2 10% cap=1000") == "OK {untouched} cap=1000"
-
-    power_loss()
-    start([])
-    expect ask("LOAD wind 100 1000 2 10% cap=1000") == "ALREADY {untouched} cap=1000"
-    expect ask("LOAD wind 100 1000 2 10% cap=999") == "ERR layer_exists"
-    expect ask("LOAD wind 100 1000 2 10%") == "ERR layer_exists"
-    expect ask("LOAD cat 100 1000 2 10% cap=1000") == "ERR layer_exists"
-    expect ask("POST wind quake 4000")
-      == "OK retained=100 paid=1000 uncovered=2900"
-        + " within_limit=1000 past_limit=0 reinstated=0 premium=0 over_cap=2900"
-        + " limit_left=0 reinstatements_left=2 capacity=2000 total_premium=0 cap=1000 latest=quake"
-  })
-}
-
-const three_payments_on_ana: [Str] = [
-  "LOAD wind 500 1000 2 10% cap=1000",
-  "POST wind p1 400 event=ana",
-  "POST wind p2 400 event=ana",
-  "POST wind p3 400 event=ana",
-]
-
-const ana_after_three_payments =
-  "OK payments=3 loss=1200 retained=500 paid=700 uncovered=0 premium=0 retention_left=0 can_pay=300"
-
-test "an event's instalments bear one retention" {
-  with_new_or_old_data(() => {
-    expect ask("LOAD wind 500 1000 2 10% cap=1000")
-      == "OK limit_left=1000 reinstatements_left=2 capacity=3000 total_premium=0 cap=1000"
-    expect ask("POST wind p1 400 event=ana").starts_with("OK retained=400 paid=0 uncovered=0 ")
-    expect ask("POST wind p2 400 event=ana")
-      == "OK retained=100 paid=300 uncovered=0"
-        + " within_limit=300 past_limit=0 reinstated=0 premium=0 over_cap=0"
-        + " event=ana event_loss=800 event_paid=300"
-        + " limit_left=700 reinstatements_left=2 capacity=2700 total_premium=0 cap=1000 latest=p2"
-    expect ask("POST wind p3 400 event=ana").starts_with("OK retained=0 paid=400 uncovered=0 ")
-    expect ask_as_broker("SHOW wind event=ana") == ana_after_three_payments
-  })
-}
-
-test "events interleave, and each stops at the cap" {
-  with_new_or_old_data(() => {
-    given(three_payments_on_ana)
-
-    expect ask("POST wind p4 900 event=Bea")
-      == "OK retained=500 paid=400 uncovered=0"
-        + " within_limit=300 past_limit=100 reinstated=100 premium=10 over_cap=0"
-        + " event=Bea event_loss=900 event_paid=400"
-        + " limit_left=900 reinstatements_left=1 capacity=1900 total_premium=10 cap=1000 latest=p4"
-    expect ask("POST wind p5 700 event=ana")
-      == "OK retained=0 paid=300 uncovered=400"
-        + " within_limit=300 past_limit=0 reinstated=300 premium=30 over_cap=400"
-        + " event=ana event_loss=1900 event_paid=1000"
-        + " limit_left=600 reinstatements_left=1 capacity=1600 total_premium=40 cap=1000 latest=p5"
-    expect ask("REVERSE wind p4") == "ERR not_latest"
-  })
-}
-
-test "repeats and the list of events survive a kill" {
-  with_new_or_old_data(() => {
-    given(three_payments_on_ana)
-    given(["POST wind p4 900 event=Bea", "POST wind p5 700 event=ana"])
-
-    kill()
-    start([])
-    expect ask("POST wind p2 400 event=ana")
-      == "ALREADY retained=100 paid=300 uncovered=0"
-        + " within_limit=300 past_limit=0 reinstated=0 premium=0 over_cap=0"
-        + " event=ana event_loss=1900 event_paid=1000"
-        + " limit_left=600 reinstatements_left=1 capacity=1600 total_premium=40 cap=1000 latest=p5"
-    expect ask("POST wind p2 400") == "ERR reference_used"
-    expect ask("POST wind p2 400 event=Bea") == "ERR reference_used"
-    expect ask("LOAD wind 500 1000 2 10%") == "ERR layer_exists"
-    expect ask_as_broker("EVENTS wind") == "OK Bea ana"
-    expect ask_as_broker("EVENTS wind after=C") == "OK ana"
-    expect ask_as_broker("EVENTS wind after=ana") == "OK"
-  })
-}
-
-test "reversals put events back as they were" {
-  with_new_or_old_data(() => {
-    given(three_payments_on_ana)
-    given(["POST wind p4 900 event=Bea", "POST wind p5 700 event=ana"])
-
-    expect ask("REVERSE wind p5").starts_with("OK ")
-    expect ask_as_broker("SHOW wind event=ana") == ana_after_three_payments
-    expect ask("REVERSE wind p4")
-      == "OK retained=500 paid=400 uncovered=0"
-        + " within_limit=300 past_limit=100 reinstated=100 premium=10 over_cap=0"
-        + " event=Bea event_loss=0 event_paid=0"
-        + " limit_left=300 reinstatements_left=2 capacity=2300 total_premium=0 cap=1000 latest=p3"
-    expect ask_as_broker("SHOW wind event=Bea") == "ERR no_such_event"
-    expect ask_as_broker("EVENTS wind") == "OK ana"
-  })
-}
-
-test "capacity can run out while an event is below the cap" {
-  with_new_or_old_data(() => {
-    given(three_payments_on_ana)
-    given(["POST wind p4 900 event=Bea", "POST wind p5 700 event=ana"])
-    given(["REVERSE wind p5", "REVERSE wind p4"])
-
-    expect ask("POST wind q1 4000")
-      == "OK retained=500 paid=1000 uncovered=2500"
-        + " within_limit=300 past_limit=700 reinstated=700 premium=70 over_cap=2500"
-        + " limit_left=300 reinstatements_left=1 capacity=1300 total_premium=70 cap=1000 latest=q1"
-    expect ask("POST wind q2 4000").starts_with("OK retained=500 paid=1000 ")
-    expect ask("POST wind p6 2000 event=Bea")
-      == "OK retained=500 paid=300 uncovered=1200"
-        + " within_limit=300 past_limit=0 reinstated=300 premium=30 over_cap=500"
-        + " event=Bea event_loss=2000 event_paid=300"
-        + " limit_left=0 reinstatements_left=0 capacity=0 total_premium=200 cap=1000 latest=p6"
-    expect ask_as_broker("SHOW wind event=ana").ends_with(" can_pay=0")
-  })
-}
-
-test "a malformed event or cap is refused, and changes nothing" {
-  with_new_or_old_data(() => {
-    given(["LOAD dam 100 1000 2 10%", "POST dam s3 800 event=storm"])
-
-    before = ask_as_broker("SHOW dam")
-    expect ask("POST dam s4 5 event=") == "ERR bad_event"
-    expect ask_as_broker("EVENTS dam after=_a") == "ERR bad_event"
-    expect ask("POST dam s4 5 storm") == "ERR wrong_arguments"
-    expect ask("POST dam s4 5 cap=5") == "ERR wrong_arguments"
-    expect ask("REVERSE dam s3 event=storm") == "ERR wrong_arguments"
-    expect ask("LOAD hail 0 100 0 0% cap=0") == "ERR bad_amount"
-    expect ask_as_broker("EVENTS hail") == "ERR no_such_layer"
-    expect ask_as_broker("SHOW dam") == before
-  })
-}
-
-test "an event belongs to one layer, and starts afresh once its payments are reversed" {
-  with_server(() => {
-    load_cat()
-    _ = ask("LOAD wind 100 1000 2 10%")
-    expect ask("POST cat p1 400 event=ana").starts_with("OK retained=100 paid=300 ")
-    expect ask("POST cat p2 400 event=ana").starts_with("OK retained=0 paid=400 ")
-    expect ask("POST wind p1 400 event=ana").starts_with("OK retained=100 paid=300 ")
-
-    expect ask("REVERSE cat p2").contains(" event=ana event_loss=400 event_paid=300 ")
-    expect ask("REVERSE cat p1").contains(" event=ana event_loss=0 event_paid=0 ")
-    expect ask("POST cat p3 150 event=ana").starts_with("OK retained=100 paid=50 ")
-    expect ask("REVERSE cat p2")
-      == "ALREADY retained=0 paid=400 uncovered=0 within_limit=400 past_limit=0 reinstated=0"
-        + " premium=0 event=ana event_loss=150 event_paid=50"
-        + " limit_left=950 reinstatements_left=2 capacity=2950 total_premium=0 latest=p3"
-    expect ask("POST cat p2 400 event=Bea") == "ERR reversed"
-  })
-}
-
-test "only a new payment can be too large for its event, and a reversal makes room again" {
-  with_server(() => {
-    load_cat()
-    expect ask("POST cat p1 1000000000000000 event=ana").starts_with("OK ")
-    expect ask("POST cat p2 1 event=ana") == "ERR event_too_large"
-    expect ask("POST cat p1 1000000000000000 event=ana").starts_with("ALREADY ")
-    expect ask("POST cat p1 1 event=ana") == "ERR reference_used"
-
-    _ = ask("REVERSE cat p1")
-    expect ask("POST cat p2 1 event=ana").starts_with("OK ")
-  })
-}
-
-test "events are listed ten at a time" {
-  with_server(() => {
-    _ = ask("LOAD hail 0 100 0 0%")
-    for i in 1..=12 { _ = ask("POST hail p{i} 1 event=e{i}") }
-
-    expect ask("EVENTS hail") == "OK e1 e10 e11 e12 e2 e3 e4 e5 e6 e7"
-    expect ask("EVENTS hail after=e1") == "OK e10 e11 e12 e2 e3 e4 e5 e6 e7 e8"
-    expect ask("EVENTS hail after=e7") == "OK e8 e9"
-  })
-}
-
-test "events are listed in byte order, and only for their own layer" {
-  with_server(() => {
-    for name in ["ca", "cat", "cat-", "cat2"] {
-      _ = ask("LOAD {name} 0 100 0 0%")
-      _ = ask("POST {name} first 1 event=of-{name}")
-    }
-
-    for event in ["aa", "a_", "aB", "a0", "a/", "a.", "a-", "a", "Z"] {
-      _ = ask("POST cat {event} 1 event={event}")
-    }
-
-    expect ask("EVENTS cat") == "OK Z a a- a. a/ a0 aB a_ aa of-cat"
-    expect ask("EVENTS cat after=a") == "OK a- a. a/ a0 aB a_ aa of-cat"
-    expect ask("EVENTS cat after=of") == "OK of-cat"
-    expect ask("EVENTS cat after=z") == "OK"
-    expect ask("EVENTS cat2 after=0") == "OK of-cat2"
-    expect ask("EVENTS ca") == "OK of-ca"
-  })
-}
-
-// ## Letter case
-
-test "a capital letter doesn't get round the cap" {
-  with_new_or_old_data(() => {
-    _ = ask("LOAD gale 500 1000 2 10% cap=1000")
-    _ = ask("POST gale a 1500 event=ana")
-    expect ask("POST gale b 1500 event=Ana") == "ERR similar_event"
-    expect ask_as_broker("SHOW gale")
-      == "OK limit_left=0 reinstatements_left=2 capacity=2000 total_premium=0 cap=1000 latest=a"
-    expect ask_as_broker("SHOW gale event=Ana") == "ERR no_such_event"
-    expect ask("POST gale a 1500 event=Ana") == "ERR reference_used"
-    expect ask("POST gale b 1500 event=ana")
-      == "OK retained=0 paid=0 uncovered=1500"
-        + " within_limit=0 past_limit=0 reinstated=0 premium=0 over_cap=1500"
-        + " event=ana event_loss=3000 event_paid=1000"
-        + " limit_left=0 reinstatements_left=2 capacity=2000 total_premium=0 cap=1000 latest=b"
-  })
-}
-
-test "only a standing event on the same layer is similar, even after a kill" {
-  with_new_or_old_data(() => {
-    given(["LOAD fire 500 1000 1 10%", "POST fire e 100 event=mill"])
-    given(["LOAD gale 500 1000 2 10% cap=1000", "POST gale a 1500 event=ana"])
-
-    kill()
-    start([])
-    expect ask("POST fire k 10 event=MILL") == "ERR similar_event"
-    expect ask("POST gale c 10 event=MILL").starts_with("OK ")
-    expect ask("POST gale d 10 event=mill") == "ERR similar_event"
-    _ = ask("REVERSE gale c")
-    expect ask("POST gale d 10 event=mill").starts_with("OK ")
-    expect ask("POST gale c 10 event=MILL") == "ERR reversed"
-    expect ask("POST gale e 10 event=Mill2").starts_with("OK ")
-    expect ask_as_broker("EVENTS gale") == "OK Mill2 ana mill"
-  })
-}
-
-// ## Reversing an older entry
-
-const b_reversed =
-  "retained=300 paid=0 uncovered=0 within_limit=0 past_limit=0 reinstated=0 premium=0"
-    + " limit_left=800 reinstatements_left=0 capacity=800 total_premium=20 latest=c"
-
-test "an older entry that paid nothing can be reversed" {
-  with_new_or_old_data(() => {
-    _ = ask("LOAD fire 500 1000 1 10%")
-    for posting in ["a 900", "b 300", "c 1300"] { _ = ask("POST fire {posting}") }
-    expect ask_as_broker("REVERSE fire b") == "ERR not_allowed"
-    expect ask("REVERSE fire b") == "OK {b_reversed}"
-    expect ask("REVERSE fire a") == "ERR not_latest"
-  })
-}
-
-test "an older entry stays reversed after a kill" {
-  with_new_or_old_data(() => {
-    given(["LOAD fire 500 1000 1 10%", "POST fire a 900", "POST fire b 300", "POST fire c 1300"])
-    given(["REVERSE fire b"])
-
-    kill()
-    start([])
-    expect ask("REVERSE fire b") == "ALREADY {b_reversed}"
-    expect ask("POST fire b 300") == "ERR reversed"
-    expect ask("REVERSE fire c")
-      == "OK retained=500 paid=800 uncovered=0"
-        + " within_limit=600 past_limit=200 reinstated=200 premium=20"
-        + " limit_left=600 reinstatements_left=1 capacity=1600 total_premium=0 latest=a"
-  })
-}
-
-test "an older entry leaves its event's totals, and the next payment bears its retention" {
-  with_new_or_old_data(() => {
-    given(["LOAD fire 500 1000 1 10%", "POST fire a 900"])
-
-    for posting in ["d 200 event=mill", "e 100 event=mill", "f 700 event=dock"] {
-      _ = ask("POST fire {posting}")
-    }
-
-    expect ask("REVERSE fire d")
-      == "OK retained=200 paid=0 uncovered=0 within_limit=0 past_limit=0 reinstated=0 premium=0"
-        + " event=mill event_loss=100 event_paid=0"
-        + " limit_left=400 reinstatements_left=1 capacity=1400 total_premium=0 latest=f"
-    expect ask_as_broker("SHOW fire event=mill")
-      == "OK payments=1 loss=100 retained=100 paid=0 uncovered=0 premium=0"
-        + " retention_left=400 can_pay=1400"
-    expect ask("POST fire g 450 event=mill").starts_with("OK retained=400 paid=50 ")
-  })
-}
-
-test "an event goes when its only payment is reversed from under later entries" {
-  with_new_or_old_data(() => {
-    given(["LOAD fire 500 1000 1 10%", "POST fire a 900"])
-    given(["POST fire d 200 event=mill", "POST fire e 100 event=mill"])
-    given(["POST fire f 700 event=dock", "REVERSE fire d", "POST fire g 450 event=mill"])
-
-    for posting in ["h 50 event=dokc", "i 500", "j 501"] { _ = ask("POST fire {posting}") }
-    for reference in ["h", "i"] {
-      reply = ask("REVERSE fire {reference}")
-      expect reply.starts_with("OK ") and reply.ends_with(" capacity=1349 total_premium=0 latest=j")
-    }
-
-    expect ask_as_broker("EVENTS fire") == "OK dock mill"
-    expect ask_as_broker("SHOW fire event=dokc") == "ERR no_such_event"
-    expect ask("REVERSE fire j")
-      == "OK retained=500 paid=1 uncovered=0 within_limit=1 past_limit=0 reinstated=0 premium=0"
-        + " limit_left=350 reinstatements_left=1 capacity=1350 total_premium=0 latest=g"
-  })
-}
-
-test "an older entry that a used-up layer left uncovered can be reversed" {
-  with_new_or_old_data(() => {
-    given(["LOAD wind 500 1000 2 10% cap=1000"])
-    for reference in ["p1", "p2", "p3"] { given(["POST wind {reference} 400 event=ana"]) }
-    given(["POST wind q1 4000", "POST wind q2 4000", "POST wind p6 2000 event=Bea"])
-
-    for posting in ["p7 250 event=ana", "q3 800"] { _ = ask("POST wind {posting}") }
-    expect ask("REVERSE wind p7")
-      == "OK retained=0 paid=0 uncovered=250 within_limit=0 past_limit=0 reinstated=0 premium=0"
-        + " over_cap=0 event=ana event_loss=1200 event_paid=700"
-        + " limit_left=0 reinstatements_left=0 capacity=0 total_premium=200 cap=1000 latest=q3"
-    expect ask("REVERSE wind p6") == "ERR not_latest"
-  })
-}
-
-test "an entry stays while its event has gone past the retention that it helped to bear" {
-  with_server(() => {
-    _ = ask("LOAD wind 500 1000 0 0%")
-
-    // The second payment recovers 300, or is uncovered for 300 if the layer is used up.
-    if each(false, true) { _ = ask("POST wind quake 1500") }
-    _ = ask("POST wind p1 400 event=ana")
-    _ = ask("POST wind p2 400 event=ana")
-    _ = ask("POST wind other 1")
-    before = (ask("SHOW wind"), ask("SHOW wind event=ana"))
-    expect ask("REVERSE wind p1") == "ERR not_latest"
-    expect (ask("SHOW wind"), ask("SHOW wind event=ana")) == before
-
-    for reference in ["other", "p2"] { expect ask("REVERSE wind {reference}").starts_with("OK ") }
-    _ = ask("POST wind another 1")
-    expect ask("REVERSE wind p1").starts_with("OK retained=400 ")
-  })
-}
-
-test "an event that has only just reached its retention can lose any payment" {
-  with_server(() => {
-    _ = ask("LOAD wind 500 1000 0 0%")
-    _ = ask("POST wind p1 400 event=ana")
-    _ = ask("POST wind p2 100 event=ana")
-    expect ask("REVERSE wind p1").contains(" event=ana event_loss=100 event_paid=0 ")
-    expect ask("POST wind p3 401 event=ana").starts_with("OK retained=400 paid=1 ")
-    expect ask("REVERSE wind p2") == "ERR not_latest"
-  })
-}
-
-test "an older payment that was over the cap can be reversed, and the event recovers no more" {
-  with_server(() => {
-    _ = ask("LOAD wind 500 1000 2 10% cap=1000")
-    _ = ask("POST wind p1 1500 event=ana")
-    _ = ask("POST wind p2 300 event=ana")
-    _ = ask("POST wind p3 200 event=ana")
-    expect ask("REVERSE wind p2").contains(" over_cap=300 event=ana event_loss=1700 ")
-    expect ask("POST wind p4 100 event=ana").starts_with("OK retained=0 paid=0 uncovered=100 ")
-  })
-}
-
-test "a later split keeps its over_cap when an uncovered payment before it is reversed" {
-  with_server(() => {
-    _ = ask("LOAD wind 0 100 0 0% cap=1000")
-    _ = ask("POST wind p1 100 event=ana")
-    _ = ask("POST wind p2 900 event=ana")
-    expect ask("POST wind p3 50 event=ana").contains(" over_cap=50 event=ana event_loss=1050 ")
-    expect ask("REVERSE wind p2").starts_with("OK retained=0 paid=0 uncovered=900 ")
-    expect ask("POST wind p3 50 event=ana").contains(" over_cap=50 event=ana event_loss=150 ")
-  })
-}
-
-test "the latest passes over every reversed entry, in whichever order they were reversed" {
-  with_server(() => {
-    load_cat()
-    if each(false, true) { _ = ask("POST cat storm 800") }
-    before = ask("SHOW cat")
-    for reference in ["a", "b", "c"] { _ = ask("POST cat {reference} 30 event=ana") }
-    _ = ask("POST cat flood 600")
-    for reference in each("a b c", "c b a", "a c b").words() {
-      expect ask("REVERSE cat {reference}").ends_with(" latest=flood")
-    }
-
-    expect ask("REVERSE cat flood").starts_with("OK ")
-    expect ask("SHOW cat") == before
-    expect ask("EVENTS cat") == "OK"
-  })
 }
 
 // A loss that the model's retention can take in full.
