@@ -5,6 +5,7 @@
 pub type Name = cat | marine
 pub type Claim = storm | flood | quake | fire | hail
 pub type Loss = Int where 1 <= it <= 20
+pub type SmallLoss = Int where 1 <= it <= 3  // A retention can take this in full.
 pub type Cap = Int where 1 <= it <= 15
 
 // One is also a reference, and has nothing to do with it. Two are the same word.
