@@ -22,6 +22,26 @@ test "a line that's too long closes the connection" {
   })
 }
 
+test "a line may have 1,024 bytes before its newline, and no more" {
+  with_server(() => {
+    load_cat()
+    sign_in("client", "broker")
+    longest = write_bytes("client", "SHOW cat".pad_end(1_024) + "\n", 1s)
+    expect longest.bytes() == "OK {untouched}\n" and not longest.is_closed()
+
+    too_long = write_bytes("client", "SHOW cat".pad_end(1_025) + "\n", 1s)
+    expect too_long.bytes() == "ERR line_too_long\n" and too_long.is_closed()
+  })
+}
+
+test "an empty line closes the connection" {
+  with_server(() => {
+    sign_in("client", "broker")
+    reply = write_bytes("client", "\n", 1s)
+    expect reply.bytes() == "ERR unknown_command\n" and reply.is_closed()
+  })
+}
+
 type Ending = dropped | silent | shutdown
 
 // The handler meant 1200, and the line would be a valid request for less.

@@ -251,3 +251,22 @@ test "only a standing event on the same layer is similar, even after a kill" {
     expect ask_as_broker("EVENTS gale") == "OK Mill2 ana mill"
   })
 }
+
+test "layers and references that differ in letter case are different" {
+  with_new_or_old_data(() => {
+    given(["LOAD gale 500 1000 2 10% cap=1000", "POST gale a 1500 event=ana"])
+    given(["POST gale d 10 event=mill", "POST gale e 10 event=Mill2"])
+    expect ask_as_broker("SHOW Gale") == "ERR no_such_layer"
+    expect ask("REVERSE gale E") == "ERR no_such_entry"
+    expect ask("POST gale E 495 event=mill")
+      == "OK retained=490 paid=5 uncovered=0"
+        + " within_limit=0 past_limit=5 reinstated=5 premium=1 over_cap=0"
+        + " event=mill event_loss=505 event_paid=5"
+        + " limit_left=995 reinstatements_left=1 capacity=1995 total_premium=1 cap=1000 latest=E"
+    expect ask("REVERSE gale d") == "ERR not_latest"
+
+    reply = ask("REVERSE gale e")
+    expect reply.starts_with("OK ") and reply.ends_with(" latest=E")
+    expect ask_as_broker("EVENTS gale") == "OK ana mill"
+  })
+}

@@ -1,6 +1,6 @@
 // Loading a layer, and posting losses to it.
 import server/scenarios { power_loss, start }
-import ../main { ask, load_cat, untouched, with_server }
+import ../main { ask, given, load_cat, untouched, with_server }
 
 with scenarios
 
@@ -12,6 +12,19 @@ test "a layer is loaded once, and its terms survive a power failure" {
     start([])
     expect ask("LOAD cat 100 1000 2 10.0%") == "ALREADY {untouched}"
     expect ask("LOAD cat 100 1000 3 10%") == "ERR layer_exists"
+  })
+}
+
+const hull_after_a = "limit_left=0 reinstatements_left=2 capacity=200 total_premium=0 latest=a"
+
+test "a LOAD is a repeat if its rate has the same value, however that's written" {
+  with_server(() => {
+    given(["LOAD hull 0 100 2 12.5%", "POST hull a 100"])
+    for rate in ["+12.5%", "1.25e1%"] {
+      expect ask("LOAD hull 0 100 2 {rate}") == "ALREADY {hull_after_a}"
+    }
+
+    expect ask("LOAD hull 0 100 2 12.5001%") == "ERR layer_exists"
   })
 }
 
@@ -32,6 +45,23 @@ test "each reply lists the split, the premium and what's left" {
       == "OK retained=100 paid=1800 uncovered=600"
         + " within_limit=800 past_limit=1000 reinstated=1800 premium=180"
         + " limit_left=0 reinstatements_left=0 capacity=0 total_premium=200 latest=quake"
+  })
+}
+
+test "a loss is charged the rise in the rounded total, so equal losses can differ by a cent" {
+  with_server(() => {
+    given(["LOAD hull 0 100 2 12.5%", "POST hull a 100"])
+    expect ask("POST hull b 4")
+      == "OK retained=0 paid=4 uncovered=0 within_limit=0 past_limit=4 reinstated=4 premium=1"
+        + " limit_left=96 reinstatements_left=1 capacity=196 total_premium=1 latest=b"
+    for request in ["POST hull c 4", "REVERSE hull c"] {
+      reply = ask(request)
+      expect reply.starts_with("OK ")
+      expect reply.contains(" premium=0 ") and reply.contains(" total_premium=1 ")
+    }
+
+    reply = ask("REVERSE hull b")
+    expect reply.starts_with("OK ") and reply.ends_with(hull_after_a)
   })
 }
 

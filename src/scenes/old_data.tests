@@ -1,8 +1,8 @@
 // Data that earlier versions saved. The scenes that call `with_new_or_old_data`, in the other
 // files, also send today's requests to the oldest of it.
-import server/scenarios { kill, run_command, start }
+import server/scenarios { checkpoint, kill, run_command, start }
 import ../main {
-  ask, ask_as_broker, old_journal, replace_journal, start_on, untouched, with_server,
+  ask, ask_as_broker, given, old_journal, replace_journal, start_on, untouched, with_server,
 }
 import ../model { Model, Step }
 
@@ -36,7 +36,8 @@ test "an old layer takes events" {
         + " event=storm event_loss=60 event_paid=0"
         + " limit_left=800 reinstatements_left=1 capacity=1800 total_premium=20 latest=s2"
     expect ask_as_broker("SHOW cat event=storm")
-      == "OK payments=1 loss=60 retained=60 paid=0 uncovered=0 premium=0 retention_left=40 can_pay=1800"
+      == "OK payments=1 loss=60 retained=60 paid=0 uncovered=0 premium=0"
+        + " retention_left=40 can_pay=1800"
     expect ask("POST cat s3 999999999999941 event=storm") == "ERR event_too_large"
     expect ask("POST cat s3 999999999999940 event=storm").starts_with("OK retained=40 paid=1800 ")
     expect ask("POST cat s3 999999999999940 event=storm")
@@ -64,6 +65,18 @@ test "two spellings that were saved both take payments, but a third is refused" 
   })
 }
 
+test "a saved spelling that has been reversed is refused while the other stands" {
+  with_server(() => {
+    start_on(two_spellings_journal)
+    given(["REVERSE gale b"])
+    expect ask("POST gale c 10 event=Ana") == "ERR similar_event"
+
+    given(["REVERSE gale a"])
+    expect ask("POST gale c 10 event=Ana").starts_with("OK retained=10 ")
+    expect ask_as_broker("EVENTS gale") == "OK Ana"
+  })
+}
+
 // ## With a reversed entry as the latest
 
 // The journal after the program of 52e5047 took `LOAD fire 500 1000 1 10%`, posted `a` 900, `b` 300
@@ -85,7 +98,23 @@ test "a reversed entry that an earlier version left as the latest gives way to a
   })
 }
 
-test "whatever fails as the desk starts on that data, it never gives the reversed entry" {
+test "the correction is saved before the desk listens, so it's only logged once" {
+  with_server(() => {
+    since = checkpoint()
+    start_on(reversed_latest_journal)
+    corrections =
+      since.log_lines().filter(line => line.contains("the latest entry of fire had been reversed"))
+    expect corrections.size == 1
+
+    kill()
+    restart = checkpoint()
+    start([])
+    expect not restart.was_logged("had been reversed")
+    expect ask_as_broker("SHOW fire") == "OK {fire_after_a}"
+  })
+}
+
+test "whatever fails as the desk starts, it never gives a reversed entry as the latest" {
   with_server(() => {
     replace_journal(reversed_latest_journal)
     simulate(() => start([]))
