@@ -10,9 +10,6 @@ import ./spelling
 import ./units { Cents, EventName, LayerName, max_cents, PositiveCents, Reference }
 
 const events_per_reply = 10
-const longest_reference = 64
-
-claim every reference: Reference { reference.size <= longest_reference }
 
 // A layer, and the latest of its losses that hasn't been reversed.
 pub data Account { layer: Layer, latest: Reference? = none }
@@ -231,15 +228,16 @@ fn Desk.newest_standing(self, name: LayerName, from: Reference?) -> Reference? {
 
 pub fn Desk.layer_count(self) -> Size { @accounts.size() }
 
-// The most that any reversals could add to the accounts, in bytes, by giving them a longer
-// `latest`.
-pub fn Desk.most_growth_by_reversals(self) -> Size {
-  var bytes = 0
+// Adds up `bytes_for` over the layers' latest references.
+pub fn Desk.sum_over_latest(self, bytes_for: fn(Reference) -> Size) -> Size {
+  var bytes: Size = 0
   for row in @accounts.all() {
-    if row.value().latest is some(latest) { bytes += longest_reference - latest.size }
+    if row.value().latest is some(latest) {
+      bytes = Size.of(bytes + bytes_for(latest)) else panic("the layers fit in memory")
+    }
   }
 
-  Size.of(bytes) else panic("the layers fit in memory")
+  bytes
 }
 
 // Whether this desk is `before`, apart from one layer's account, one of that layer's entries and

@@ -9,7 +9,6 @@ import cli
 import net
 import system
 import tasks
-import server/config
 import server/listener
 import server/mailbox
 import server/saved_state
@@ -47,19 +46,18 @@ fn run_listener(address: net.Address, tokens: access.Tokens, limits: listener.Op
   }
 }
 
-// The listener's settings, or none if there's too little memory to serve the data. Room for a
-// quarter of the usual connections is enough, unless compacting the journal might make room for
-// them all.
-fn limits_that_fit(is_compacted: Bool) -> listener.Options? {
-  usual = talk.options.effective_max_connections()
-  that_fit = memory.connections_that_fit(database.state().most_growth_by_reversals())
-  if that_fit >= usual { return talk.options }
-  if that_fit <= usual / 4 { return none }
+// Serves the data that has just been read, until the desk is stopped. It fails before it changes
+// anything if there's too little room.
+fn serve(address: net.Address, tokens: access.Tokens, room: memory.Room) {
+  limits = room.listener_options(talk.options)
+  owner.restore_latest_entries()
+  database.upkeep().run(() => run_listener(address, tokens, limits))
+}
 
-  // If the data is below the mark where a desk stops growing, it's the program's code that's in the
-  // way. Reading the data again would only bring in more of that.
-  if not is_compacted and not config.has_memory_for_growth() { return none }
-  listener.Options { ..talk.options, max_connections: that_fit }
+fn compact_and_close() {
+  Log.line("memory is short, so the journal is being compacted and read again")
+  database.erase_removed_data() catch e { Log.line("can't compact the journal: {e}") }
+  database.close()
 }
 
 fn main() {
@@ -70,19 +68,15 @@ fn main() {
   tokens = access.read_tokens()
   folder: Path = options.data?.path() else "data"
 
-  // Replaying a journal can take far more memory than its rows need. So a desk that's short
-  // rewrites the journal with just the rows, and reads that, before it gives up.
-  for is_compacted in [false, true] {
-    with saved_state.Store = database.open_in(folder) {
-      if limits_that_fit(is_compacted) is some(limits) {
-        owner.restore_latest_entries()
-        return database.upkeep().run(() => run_listener(options.listen, tokens, limits))
-      }
+  with saved_state.Store = database.open_in(folder) {
+    room = memory.room_to_serve(database.state(), talk.options)
+    if not room.is_worth_compacting() { return serve(options.listen, tokens, room) }
+    compact_and_close()
+  }
 
-      if is_compacted { fail memory.too_little() }
-      Log.line("memory is short, so the journal is being compacted and read again")
-      database.erase_removed_data() catch e { Log.line("can't compact the journal: {e}") }
-      database.close()
-    }
+  // There's nothing more to try, so this serves with the room that there is, or gives up.
+  with saved_state.Store = database.open_in(folder) {
+    room = memory.room_to_serve(database.state(), talk.options)
+    serve(options.listen, tokens, room)
   }
 }

@@ -1,11 +1,11 @@
 // The one task that works on the desk. Every connection sends its requests here, and they're
 // carried out one at a time, in order of arrival.
 import error
-import server/config
 import server/mailbox
 import server/rules
 import ./desk { database, Desk, EventReport, Receipt }
 import ./layer { Terms }
+import ./memory
 import ./refusal { Refusal }
 import ./units { EventName, LayerName, PositiveCents, Reference }
 
@@ -24,14 +24,6 @@ pub type Reply =
   | refused(Refusal)
   | not_saved        // The disk or the memory is full, or the server is stopping.
   | outcome_unknown  // The change may or may not have been saved.
-
-// A reversal makes its account's row grow if the entry before it has a longer reference. That's at
-// most 63 bytes however many are reversed, and this allows for the store's own overhead too.
-const bytes_kept_for_each_layer = 128
-
-// Under a small memory limit, the 30% that the desk can't fill is too little for the program's
-// code, which takes up to 4 MB, as well as its connections.
-const bytes_kept_for_server = 4 << 20
 
 type MemoryIsFull {}
 
@@ -131,10 +123,7 @@ fn carry_out(request: Request) -> Reply {
 // Saves a change that adds a row, unless that would leave too little memory for other requests. A
 // repeat adds nothing, so it's still answered.
 fn add(change: pure fn(edit Desk) -> Receipt fails Refusal uses nothing) -> Receipt {
-  layers = database.state().layer_count()
-  kept = layers.checked_mul(bytes_kept_for_each_layer)?.checked_add(bytes_kept_for_server)
-    else panic("the layers fit in memory")
-  has_room = config.has_memory_for_growth(kept)
+  has_room = memory.has_room_to_grow(database.state().layer_count())
   save(is_reversal: false, state => {
     receipt = change(edit state)
     if not has_room and not receipt.is_repeat { fail MemoryIsFull {} }

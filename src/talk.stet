@@ -11,15 +11,11 @@ import ./refusal { Refusal }
 const max_line_size = 1_024
 const signed_in_idle_timeout = 30m
 
-// The listener admits as many connections as fit in half of the memory limit, but the desk may fill
-// 70% of it. A connection holds up to about 32 KB, so counting it five times keeps them to a tenth.
-const memory_per_connection = 5 * memory.bytes_per_connection
-
 pub const options: listener.Options = listener.Options {
   idle_timeout: 30s,
   request_read_timeout: 30s,
   shutdown_timeout: 4s,
-  memory_per_connection,
+  memory_per_connection: memory.listener_bytes_per_connection,
 }
 
 pub fn handle_connection(edit connection: listener.Connection, tokens: access.Tokens) {
