@@ -1,5 +1,5 @@
 // The saved layers, and what each request does to them. Nothing here waits.
-part history
+part desk/rules, desk/spellings, desk/repair, desk/history, desk/reversal_claims
 
 import server/saved_state
 import server/store
@@ -34,75 +34,6 @@ pub type Desk {
 }
 
 pub Desk is store.Tables
-
-pub Desk is saved_state.Stored {
-  // This runs after every change, and nothing is saved if a rule is broken.
-  fn rules(before: Desk, after: Desk, edit tx: saved_state.Tx) {
-    terms_are_fixed = after.accounts.all_changes(before.accounts, (_, was, now) => {
-      was is none or was?.layer.terms == now?.layer.terms
-    })
-
-    kept_terms = tx.keeps_rule("a layer is never removed or given other terms", terms_are_fixed)
-    proved require kept_terms
-
-    entries_are_kept = after.entries.all_changes(before.entries, (_, was, now) => {
-      original = was else return true
-      now == Entry { ..original, is_reversed: true }
-    })
-
-    kept_entries = tx.keeps_rule("an entry only changes by being reversed", entries_are_kept)
-    proved require kept_entries
-
-    recoveries_match = after.entries.totals_match(
-      before.entries,
-      key: entry => entry.layer,
-      amount: entry => if entry.is_reversed { 0 } else { entry.split.paid },
-      totals: after.accounts,
-      totals_before: before.accounts,
-      total: account => account.layer.recovered,
-    )
-    kept_recoveries = tx.keeps_rule("a layer has paid the sum of its entries", recoveries_match)
-    proved require kept_recoveries
-
-    premiums_match = after.entries.totals_match(
-      before.entries,
-      key: entry => entry.layer,
-      amount: entry => if entry.is_reversed { 0 } else { entry.split.premium },
-      totals: after.accounts,
-      totals_before: before.accounts,
-      total: account => account.layer.premium(),
-    )
-    tx.guard_rule("a layer's premium is the sum of its entries'", premiums_match)
-
-    lone_losses_keep_terms = after.entries.all_changes(before.entries, ((name, _), was, now) => {
-      entry = now else return true
-      if was is not none or entry.event is not none { return true }
-      terms = after.accounts.get(name)?.layer.terms else return false
-      terms.allows(entry.loss, entry.split.retained, entry.split.paid)
-    })
-
-    kept_lone_losses =
-      tx.keeps_rule("an unnamed event keeps to the retention and the cap", lone_losses_keep_terms)
-    proved require kept_lone_losses
-
-    events_keep_terms = after.events.all_changes(before.events, ((name, _), _, now) => {
-      event = now else return true
-      after.accounts.get(name) is some(account) and event.keeps_to(account.layer.terms)
-    })
-
-    tx.guard_rule("a named event keeps to the retention and the cap", events_keep_terms)
-
-    // These never run. They're proved of every change, apart from tests that break a rule on
-    // purpose.
-    if not tx.skips_proof {
-      proved require if before.is_valid() { after.is_valid() }
-      proved require if before.is_valid() { premiums_match }
-      proved require if before.is_valid() { events_keep_terms }
-      proved require after.follows(before)
-      proved require after.adds_no_spelling(before)
-    }
-  }
-}
 
 pub const database = saved_state.Database<Desk>.new()
 
@@ -145,50 +76,6 @@ fn Desk.named_event(self, name: LayerName, event: EventName?) -> NamedEvent? {
   claim if result is some(named) { named.totals == @totals(name, event) }
 
   NamedEvent { name: try event, totals: @totals(name, event) }
-}
-
-// The layer's first event in byte order that isn't before `from`.
-fn Desk.first_event_from(self, name: LayerName, from: EventName) -> EventName? {
-  claim if result is some(found) { @events.row((name, found)) is not none and from <= found }
-  claim every other: EventName {
-    if @events.row((name, other)) is not none and from <= other {
-      result is some(found) and found <= other
-    }
-  }
-
-  keys = @events.all().under(name).from((name, from)).limit(1).keys()
-  (_, found) = try keys.first()
-  found
-}
-
-// Whether a payment on `event` would start it beside another spelling of its name.
-//
-// An index would answer that in one step, but a desk that was filled without one has no memory for
-// it. So this skips through the layer's events, from each place where a spelling could be to the
-// next.
-fn Desk.has_similar_event(self, name: LayerName, event: EventName?) -> Bool {
-  claim result
-    == (event is some(named) and @events.row((name, named)) is none and any other: EventName {
-      @events.row((name, other)) is not none and other.equals_no_case_ascii(named)
-    })
-
-  event_name = event else return false
-  if @events.has((name, event_name)) { return false }
-
-  var next = spelling.first(event_name)
-  loop {
-    invariant every other: EventName {
-      if @events.row((name, other)) is not none and other.equals_no_case_ascii(event_name) {
-        next <= other.bytes
-      }
-    }
-
-    text = next.utf8() else panic("a name is ASCII")
-    from = EventName.of(text) else panic("a name is valid in any letter case")
-    found = @first_event_from(name, from) else return false
-    if found.equals_no_case_ascii(event_name) { return true }
-    next = spelling.next_after(event_name, found) else return false
-  }
 }
 
 // The entry `from` if it hasn't been reversed, or else the newest one before it that hasn't. Later
@@ -253,19 +140,6 @@ spec fn Desk.differs_only_at(self, before: Desk, name: LayerName, reference: Ref
     and every key: (LayerName, EventName) {
       if key.0 != name or event != key.1 { @events.row(key) == before.events.row(key) }
     }
-}
-
-// Whether each event that's new since `before` differs by more than letter case from the others on
-// its layer. Data from an earlier version may have two spellings already.
-spec fn Desk.adds_no_spelling(self, before: Desk) -> Bool {
-  every name: LayerName, started: EventName, other: EventName {
-    if before.events.row((name, started)) is none
-        and @events.row((name, started)) is not none
-        and @events.row((name, other)) is not none
-        and started.equals_no_case_ascii(other) {
-      started == other
-    }
-  }
 }
 
 pub fn Desk.show(self, name: LayerName) -> Receipt {
@@ -604,116 +478,4 @@ pub fn Desk.reverse_entry(edit self, name: LayerName, reference: Reference) -> R
   }
 
   Receipt { account, split: entry.split, event: @named_event(name, entry.event) }
-}
-
-// The layers whose `latest` has been reversed. Only an earlier version leaves one like that.
-pub fn Desk.layers_with_reversed_latest(self) -> List<LayerName> {
-  claim every name: LayerName {
-    result.has(name) == (@accounts.row(name)?.latest is some(latest) and not @stands(name, latest))
-  }
-
-  @accounts.all().keys().filter(name => {
-    latest = @accounts.get(name)?.latest else return false
-    @entries.get((name, latest))?.is_reversed != false
-  })
-}
-
-// Makes the layer's newest standing entry its latest.
-pub fn Desk.restore_latest(edit self, name: LayerName) {
-  spec was = (old @accounts).row(name)
-
-  claim if @accounts.row(name)?.latest is some(latest) { @stands(name, latest) }
-  claim every history: History {
-    if (old self).links(name, was?.latest, history.references) {
-      @accounts.row(name)?.latest == (old self).up_to_last_standing(name, history.references).last()
-    }
-  }
-
-  // Nothing else changes.
-  claim @accounts.row(name)?.layer == was?.layer
-  claim identical(@entries, old @entries) and identical(@events, old @events)
-  claim every other: LayerName {
-    if other != name { @accounts.row(other) == (old @accounts).row(other) }
-  }
-
-  claim if (old self).is_valid() { identical(self, old self) }
-
-  account = @accounts.get(name) else return
-  latest = @newest_standing(name, account.latest)
-  if latest != account.latest { @accounts.put(name, Account { ..account, latest }) }
-}
-
-// Nothing calls this. Its claim is that the reversal of a loss that was just posted is never
-// refused, and that the account is then as it was: its capacity, its premium and its latest entry.
-// So are its event's totals.
-pub fn reversal_undoes_posting(
-  edit desk: Desk,
-  name: LayerName,
-  reference: Reference,
-  loss: PositiveCents,
-  event: EventName?,
-) -> Bool {
-  proved require desk.is_valid()
-  claim succeeds and result
-
-  before = desk.accounts.get(name) else return true
-  if desk.entries.has((name, reference)) { return true }
-
-  totals_before = desk.totals(name, event)
-  if loss > totals_before.room() or desk.has_similar_event(name, event) { return true }
-
-  _ = desk.post(name, reference, loss, event)
-  receipt = desk.reverse_entry(name, reference)
-  receipt.account == before
-    and desk.account(name) == before
-    and desk.totals(name, event) == totals_before
-}
-
-// Nothing calls this either. It's the same rule with any number of changes in between, on this
-// layer or on others: `later` is any desk that could come after the posting. Reversing the loss as
-// the latest entry there leaves the layer as it was before the posting, apart from older entries
-// that paid nothing and have been reversed since.
-pub fn reversal_undoes_posting_later(
-  edit desk: Desk,
-  edit later: Desk,
-  name: LayerName,
-  reference: Reference,
-  loss: PositiveCents,
-  event: EventName?,
-) -> ProofOnly<Bool> fails nothing {
-  claim result
-
-  spec before = desk
-  posting = desk.post(name, reference, loss, event) catch _ { return proof_only(true) }
-  spec comes_later = before.is_valid() and later.is_valid() and later.follows(desk)
-  spec before_reversal = later
-  reversal = later.reverse_entry(name, reference) catch _ { return proof_only(true) }
-  if posting.is_repeat or reversal.is_repeat { return proof_only(true) }
-
-  spec was_latest = before_reversal.accounts.row(name)?.latest == reference
-  proof {
-    if comes_later and was_latest {
-      follows_in_turn(before, desk, before_reversal)
-      latest_decides_account(desk, before_reversal, name)
-    }
-  }
-
-  proof_only(
-    if comes_later and was_latest {
-      before.accounts.row(name) is some(was)
-        and reversal.account.layer == was.layer
-        and (if was.latest is not some(previous) or later.stands(name, previous) {
-          reversal.account.latest == was.latest
-        })
-        and later.only_lacks_unpaid_entries(before, name)
-    }
-  )
-}
-
-// Nor this. Its claim is that no `panic` in a reversal can be reached.
-pub fn reversal_never_panics(edit desk: Desk, name: LayerName, reference: Reference) {
-  proved require desk.is_valid()
-  claim never panics
-
-  _ = desk.reverse_entry(name, reference)
 }
