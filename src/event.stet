@@ -43,7 +43,7 @@ pub fn Event.pay(edit self, edit layer: Layer, loss: PositiveCents) -> Split {
 
   claim result == (old layer).split_of(loss, old @loss())
   claim layer.before(result) == old layer
-  claim @before(result) == old self
+  claim @without(result) == old self
   claim @loss() == old @loss() + loss
   claim if (old self).keeps_to(layer.terms) { @keeps_to(layer.terms) }
 
@@ -59,14 +59,16 @@ pub fn Event.pay(edit self, edit layer: Layer, loss: PositiveCents) -> Split {
   split
 }
 
-// The event as it was before the payment that had this split, or none if it can't have had one.
-pub fn Event.before(self, split: Split) -> Event? {
-  claim if result is some(was) {
-    @payments == was.payments + 1
-      and @retained == was.retained + split.retained
-      and @paid == was.paid + split.paid
-      and @uncovered == was.uncovered + split.uncovered
-      and @premium == was.premium + split.premium
+// These totals less the payment that had this split, or none if they can't include it. For the
+// newest payment, that's the event as it was before. For an older one, it's totals that the event
+// may never have had, and that may not keep to the terms.
+pub fn Event.without(self, split: Split) -> Event? {
+  claim if result is some(rest) {
+    @payments == rest.payments + 1
+      and @retained == rest.retained + split.retained
+      and @paid == rest.paid + split.paid
+      and @uncovered == rest.uncovered + split.uncovered
+      and @premium == rest.premium + split.premium
   }
 
   payments = try Size.of(@payments - 1)

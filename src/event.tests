@@ -12,9 +12,9 @@ test "payments bear one retention between them, and stop at the cap" {
 test "a payment can only be taken out of an event that could have had it" {
   var layer = Layer(terms), event = Event {}
   split = event.pay(edit layer, 2000)
-  expect event.before(split) == Event {}
-  expect Event {}.before(split) is none
-  expect Event { payments: 1, retained: 500 }.before(split) is none
+  expect event.without(split) == Event {}
+  expect Event {}.without(split) is none
+  expect Event { payments: 1, retained: 500 }.without(split) is none
 }
 
 test "the layer can't pay on a loss that the event has no room for" {

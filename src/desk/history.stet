@@ -67,7 +67,7 @@ spec fn Desk.adds_up_to(
     return @adds_up_to(name, terms, event_name, totals, earlier)
   }
 
-  was = totals.before(entry.split) else return false
+  was = totals.without(entry.split) else return false
   was.loss() < totals.loss()
     and totals.keeps_to(terms)
     and @adds_up_to(name, terms, event_name, was, earlier)
@@ -189,7 +189,7 @@ proof fn still_adds_up_to(
     spec earlier = history[..history.size - 1]
     if not before.counts_in(name, latest, event_name) {
       still_adds_up_to(before, after, name, terms, event_name, totals, earlier)
-    } else if totals.before(entry.split) is some(was) {
+    } else if totals.without(entry.split) is some(was) {
       still_adds_up_to(before, after, name, terms, event_name, was, earlier)
     }
   }
@@ -283,7 +283,7 @@ proof fn posting_keeps_valid(before: Desk, after: Desk, name: LayerName, referen
     and now.layer.premium() == was.layer.premium() + entry.split.premium
     and if entry.event is some(event_name) {
       after.events.row((name, event_name)) is some(totals)
-        and totals.before(entry.split) == before.totals(name, event_name)
+        and totals.without(entry.split) == before.totals(name, event_name)
         and totals.loss() > before.totals(name, event_name).loss()
         and if before.totals(name, event_name).keeps_to(was.layer.terms) {
           totals.keeps_to(was.layer.terms)
@@ -361,7 +361,7 @@ proof fn unpaid_entry_is_in_event(
   require desk.counts_in(name, reference, event_name)
   require desk.entries.row((name, reference))?.split == split, split.paid == 0, split.premium == 0
 
-  claim totals.before(split) is not none
+  claim totals.without(split) is not none
 
   if history.last() is some(latest)
       and latest != reference
@@ -369,7 +369,7 @@ proof fn unpaid_entry_is_in_event(
     spec earlier = history[..history.size - 1]
     if not desk.counts_in(name, latest, event_name) {
       unpaid_entry_is_in_event(desk, name, terms, event_name, totals, earlier, reference, split)
-    } else if totals.before(entry.split) is some(was) {
+    } else if totals.without(entry.split) is some(was) {
       unpaid_entry_is_in_event(desk, name, terms, event_name, was, earlier, reference, split)
     }
   }
@@ -380,7 +380,7 @@ spec fn Desk.can_take_out(self, name: LayerName, entry: Entry) -> Bool {
   entry.layer == name
     and entry.split.premium == 0
     and if entry.event is some(event_name) {
-      @totals(name, event_name).before(entry.split) is not none
+      @totals(name, event_name).without(entry.split) is not none
     }
 }
 
@@ -436,7 +436,7 @@ proof fn adds_up_without(
   require before.entries.row((name, reference)) is some(gone)
     and gone.split.paid == 0
     and gone.split.premium == 0
-    and totals.before(gone.split) == left
+    and totals.without(gone.split) == left
   require left.keeps_to(account.layer.terms)
 
   claim after.adds_up_to(name, account.layer.terms, event_name, left, history)
@@ -451,11 +451,11 @@ proof fn adds_up_without(
       still_adds_up_to(before, after, name, layer.terms, event_name, left, earlier)
     } else if not before.counts_in(name, latest, event_name) {
       adds_up_without(before, after, name, then, event_name, totals, left, earlier, reference)
-    } else if totals.before(entry.split) is some(was) {
+    } else if totals.without(entry.split) is some(was) {
       unpaid_entry_is_in_event(
         before, name, layer.terms, event_name, was, earlier, reference, gone.split,
       )
-      if was.before(gone.split) is some(was_left) {
+      if was.without(gone.split) is some(was_left) {
         adds_up_without(before, after, name, then, event_name, was, was_left, earlier, reference)
       }
     }
@@ -511,7 +511,7 @@ spec fn Desk.has_reversed(self, before: Desk, name: LayerName, reference: Refere
     and not entry.is_reversed
     and @entries.row((name, reference)) == Entry { ..entry, is_reversed: true }
     and if entry.event is some(event_name) {
-      before.totals(name, event_name).before(entry.split) == @totals(name, event_name)
+      before.totals(name, event_name).without(entry.split) == @totals(name, event_name)
         and @events.row((name, event_name)) != Event {}
     }
 }
@@ -660,7 +660,7 @@ proof fn history_decides_totals(
     spec earlier = history[..history.size - 1]
     if not desk.counts_in(name, latest, event_name) {
       history_decides_totals(desk, name, terms, event_name, a, b, earlier)
-    } else if a.before(entry.split) is some(a_was) and b.before(entry.split) is some(b_was) {
+    } else if a.without(entry.split) is some(a_was) and b.without(entry.split) is some(b_was) {
       history_decides_totals(desk, name, terms, event_name, a_was, b_was, earlier)
     }
   }

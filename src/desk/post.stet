@@ -58,7 +58,7 @@ pub fn Desk.post(
 
   // A named event's totals go up by just that split.
   claim if succeeds and is_new and event is not none and result.split is some(split) {
-    @totals(name, event).before(split) == (old self).totals(name, event)
+    @totals(name, event).without(split) == (old self).totals(name, event)
   }
 
   // No reference is paid twice.

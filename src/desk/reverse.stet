@@ -67,7 +67,7 @@ pub fn Desk.reverse_entry(edit self, name: LayerName, reference: Reference) -> R
       and not result.is_repeat
       and @entries.row((name, reference)) is some(entry)
       and entry.event is not none {
-    (old self).totals(name, entry.event).before(entry.split) == @totals(name, entry.event)
+    (old self).totals(name, entry.event).without(entry.split) == @totals(name, entry.event)
   }
 
   // It takes back the entry's premium too.
@@ -103,7 +103,7 @@ pub fn Desk.reverse_entry(edit self, name: LayerName, reference: Reference) -> R
 
   if is_latest { account.latest = @newest_standing(name, entry.previous) }
   if entry.event is some(event_name) {
-    totals = @totals(name, event_name).before(entry.split)
+    totals = @totals(name, event_name).without(entry.split)
       else panic("an event's totals count each of its payments")
 
     // Later payments may have gone past the retention only because this one bore some of it.
