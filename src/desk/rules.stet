@@ -2,7 +2,11 @@
 part of desk
 
 pub Desk is saved_state.Stored {
-  // This runs after every change, and nothing is saved if a rule is broken.
+  // This runs after every change, and nothing is saved if a rule is broken. `keeps_rule` and
+  // `guard_rule` check a rule alike, and differ only in how it's proved:
+  // - A `keeps_rule` is proved on the next line, of every change to any saved rows at all.
+  // - A `guard_rule` only holds if the rows agreed before the change (`is_valid`), which can't be
+  //   known of data from an earlier version. So it's proved at the end, on that condition.
   fn rules(before: Desk, after: Desk, edit tx: saved_state.Tx) {
     terms_are_fixed = after.accounts.all_changes(before.accounts, (_, was, now) => {
       was is none or was?.layer.terms == now?.layer.terms
