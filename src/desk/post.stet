@@ -9,77 +9,61 @@ pub fn Desk.post(
   loss: PositiveCents,
   event: EventName? = none,
 ) -> Receipt {
-  spec is_new = (old @entries).row((name, reference)) is none
-  spec event_loss = (old self).totals(name, event).loss()
-  spec fits = event_loss + loss <= max_cents
-  spec is_similar = (old self).has_similar_event(name, event)
+  spec account_was = (old @accounts).row(name)
+  spec entry_was = (old @entries).row((name, reference))
+  spec event_was = (old self).totals(name, event)
+  spec is_new = entry_was is none
 
-  // A new loss on a loaded layer is accepted unless its event would be too large or a second
-  // spelling, and uses up just what its receipt says.
-  claim if is_new and is_similar and (old @accounts).row(name) is not none {
-    fails Refusal.similar_event
-  }
-
-  claim if is_new and not fits and (old @accounts).row(name) is not none {
-    fails Refusal.event_too_large
-  }
-
-  claim if is_new and fits and not is_similar and (old @accounts).row(name) is some(was) {
-    succeeds
-      and not result.is_repeat
-      and result.split is some(split)
-      and split.retained + split.paid + split.uncovered == loss
-      and result.account.layer.capacity() == was.layer.capacity() - split.paid
-      and result.account.layer.premium() == was.layer.premium() + split.premium
-  }
-
-  // Its receipt has the layer's split, and it's recorded with that split as the latest entry.
-  claim if is_new and fits and not is_similar and (old @accounts).row(name) is some(was) {
-    spec split = was.layer.split_of(loss, event_loss)
-    succeeds
-      and result.split == split
-      and result.account.latest == reference
-      and @entries.row((name, reference))
-        == Entry { layer: name, loss, split, previous: was.latest, event }
-  }
-
-  // So the insurer bears just what's left of the event's retention, goes uncovered below the cap
-  // only once the layer is used up, and isn't charged for what the original limit pays.
-  claim if succeeds and is_new and result.split is some(split) {
-    spec layer = result.account.layer
-    split.retained == min(loss, max(layer.terms.retention - event_loss, 0))
-      and (split.uncovered == split.over_cap or layer.capacity() == 0)
-      and split.premium <= split.reinstated
-      and split.reinstated == min(split.paid, max(layer.recovered - layer.terms.limit, 0))
-  }
-
-  claim if succeeds { @accounts.row(name) == result.account }
-  claim if succeeds { result.event == @named_event(name, event) }
-
-  // A named event's totals go up by just that split.
-  claim if succeeds and is_new and event is not none and result.split is some(split) {
-    @totals(name, event).without(split) == (old self).totals(name, event)
-  }
-
-  // No reference is paid twice.
-  claim if succeeds { @entries.row((name, reference)) is not none }
-  claim if not is_new { identical(self, old self) }
-
-  // A repeat gets the first split again, unless it's been reversed or is for another amount or
-  // event.
-  claim if (old @entries).row((name, reference)) is some(first)
-      and (old @accounts).row(name) is some(account) {
-    if first.is_reversed {
+  // These are the only refusals, and a reference that's in use is never paid again.
+  claim match (account_was, entry_was) {
+    (none, _) => fails Refusal.no_such_layer
+    (some(account), some(first)) => if first.is_reversed {
       fails Refusal.reversed
     } else if first.loss != loss or first.event != event {
       fails Refusal.reference_used
     } else {
       succeeds and result.is_repeat and result.account == account and result.split == first.split
     }
+    (some(_), none) => if (old self).has_similar_event(name, event) {
+      fails Refusal.similar_event
+    } else if event_was.loss() + loss > max_cents {
+      fails Refusal.event_too_large
+    } else {
+      succeeds and not result.is_repeat
+    }
   }
 
-  claim if (old @accounts).row(name) is none { fails Refusal.no_such_layer }
-  claim if fails { identical(self, old self) }
+  // A new loss gets the layer's split, and uses up just what that says. It's recorded as the latest
+  // entry, and a named event's totals go up by that split.
+  claim if succeeds and is_new and account_was is some(was) {
+    spec split = was.layer.split_of(loss, event_was.loss())
+    result.split == split
+      and split.retained + split.paid + split.uncovered == loss
+      and result.account.layer.capacity() == was.layer.capacity() - split.paid
+      and result.account.layer.premium() == was.layer.premium() + split.premium
+      and result.account.latest == reference
+      and @entries.row((name, reference))
+        == Entry { layer: name, loss, split, previous: was.latest, event }
+      and if event is not none { @totals(name, event).without(split) == event_was }
+  }
+
+  // So the insurer bears just what's left of the event's retention, goes uncovered below the cap
+  // only once the layer is used up, and isn't charged for what the original limit pays.
+  claim if succeeds and is_new and result.split is some(split) {
+    spec layer = result.account.layer
+    split.retained == min(loss, max(layer.terms.retention - event_was.loss(), 0))
+      and (split.uncovered == split.over_cap or layer.capacity() == 0)
+      and split.premium <= split.reinstated
+      and split.reinstated == min(split.paid, max(layer.recovered - layer.terms.limit, 0))
+  }
+
+  // The receipt shows the desk as it now stands, and the reference is taken.
+  claim if succeeds { @accounts.row(name) == result.account }
+  claim if succeeds { result.event == @named_event(name, event) }
+  claim if succeeds { @entries.row((name, reference)) is not none }
+
+  // Nothing else changes.
+  claim if fails or not is_new { identical(self, old self) }
   claim @differs_only_at(old self, name, reference)
   claim if (old self).is_valid() { @is_valid() }
 

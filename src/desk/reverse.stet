@@ -3,8 +3,13 @@ part of desk
 
 // Reverses the layer's latest entry, or an older one that no later split depends on.
 pub fn Desk.reverse_entry(edit self, name: LayerName, reference: Reference) -> Receipt {
-  // A reversal takes back what its entry paid. A repeat gives the same split, and changes nothing.
-  claim match ((old @accounts).row(name), (old @entries).row((name, reference))) {
+  spec account_was = (old @accounts).row(name)
+  spec entry_was = (old @entries).row((name, reference))
+  spec was_latest = account_was?.latest == reference
+  spec was_valid = (old self).is_valid()
+
+  // These are the only refusals. A repeat gives the same split, and changes nothing.
+  claim match (account_was, entry_was) {
     (none, _) => fails Refusal.no_such_layer
     (some(_), none) => fails Refusal.no_such_entry
     (some(was), some(entry)) => if entry.is_reversed {
@@ -14,38 +19,41 @@ pub fn Desk.reverse_entry(edit self, name: LayerName, reference: Reference) -> R
         and result.split == entry.split
         and identical(self, old self)
     } else if fails {
-      fails Refusal.not_latest and was.latest != reference
+      fails Refusal.not_latest and not was_latest
     } else {
       not result.is_repeat
-        and result.split == entry.split
-        and result.account.layer.terms == was.layer.terms
-        and result.account.layer.capacity() == was.layer.capacity() + entry.split.paid
-        and @entries.row((name, reference)) == Entry { ..entry, is_reversed: true }
     }
   }
 
-  // The latest entry can always be reversed.
-  claim if (old self).is_valid() and (old @accounts).row(name)?.latest == reference {
-    succeeds and not result.is_repeat
-  }
-
-  // An older one can be reversed just when no later split depends on it.
-  claim if (old self).is_valid()
-      and (old @accounts).row(name)?.latest != reference
-      and (old @entries).row((name, reference)) is some(entry)
-      and not entry.is_reversed {
+  // The latest entry can always be reversed, and an older one just when no later split depends on
+  // it.
+  claim if was_valid and was_latest { succeeds and not result.is_repeat }
+  claim if was_valid and not was_latest and entry_was is some(entry) and not entry.is_reversed {
     fails == (old self).depends_on(name, entry)
   }
 
-  // That leaves the capacity, the premium and the latest entry as they were.
-  claim if succeeds and (old @accounts).row(name) is some(was) and was.latest != reference {
-    result.account == was
+  // A reversal takes back what its entry paid and was charged, and takes just that split out of a
+  // named event's totals.
+  claim if succeeds and not result.is_repeat {
+    account_was is some(was)
+      and entry_was is some(entry)
+      and result.split == entry.split
+      and result.account.layer.terms == was.layer.terms
+      and result.account.layer.capacity() == was.layer.capacity() + entry.split.paid
+      and @entries.row((name, reference)) == Entry { ..entry, is_reversed: true }
+      and (if was_valid {
+        result.account.layer.premium() == was.layer.premium() - entry.split.premium
+      })
+      and if entry.event is not none {
+        (old self).totals(name, entry.event).without(entry.split) == @totals(name, entry.event)
+      }
   }
 
+  // Reversing an older entry leaves the capacity, the premium and the latest entry as they were.
+  claim if succeeds and not was_latest { result.account == account_was }
+
   // Once the latest entry is reversed, the newest one that still stands takes its place.
-  claim if (old @accounts).row(name)?.latest == reference
-      and (old @entries).row((name, reference)) is some(entry)
-      and not entry.is_reversed {
+  claim if was_latest and entry_was is some(entry) and not entry.is_reversed {
     succeeds
       and (if entry.previous is not some(previous) or (old self).stands(name, previous) {
         result.account.latest == entry.previous
@@ -57,34 +65,19 @@ pub fn Desk.reverse_entry(edit self, name: LayerName, reference: Reference) -> R
       }
   }
 
-  // A reversed entry is never the latest.
-  claim if (old self).is_valid() and @accounts.row(name)?.latest is some(latest) {
-    @stands(name, latest)
-  }
+  // So a reversed entry is never the latest.
+  claim if was_valid and @accounts.row(name)?.latest is some(latest) { @stands(name, latest) }
 
-  // It takes just that split out of a named event's totals.
-  claim if succeeds
-      and not result.is_repeat
-      and @entries.row((name, reference)) is some(entry)
-      and entry.event is not none {
-    (old self).totals(name, entry.event).without(entry.split) == @totals(name, entry.event)
-  }
-
-  // It takes back the entry's premium too.
-  claim if (old self).is_valid() and succeeds and not result.is_repeat {
-    (old @accounts).row(name) is some(was)
-      and result.split is some(split)
-      and result.account.layer.premium() == was.layer.premium() - split.premium
-  }
-
+  // The receipt shows the desk as it now stands.
   claim if succeeds { @accounts.row(name) == result.account }
   claim if succeeds {
     result.event == @named_event(name, @entries.row((name, reference))?.event)
   }
 
+  // Nothing else changes.
   claim if fails { identical(self, old self) }
   claim @differs_only_at(old self, name, reference)
-  claim if (old self).is_valid() { @is_valid() }
+  claim if was_valid { @is_valid() }
 
   spec before = self
   var account = @account(name)
