@@ -291,10 +291,10 @@ tested.
   on wrong tokens, connections and silence.
 - That a token under 16 bytes stops the start, and that a start that's refused for its tokens exits
   with 2, shows none of them and leaves the data alone.
-- That refusals for lack of memory are logged once a minute at most. slow/retries.sh waits out a
+- That refusals for lack of memory are logged once a minute at most. slow/full-for-a-minute.sh waits out a
   real minute, and is run by hand.
 - That `SHOW`, `EVENTS`, `REVERSE` and a repeated `POST` still work when memory is nearly full, even
   with as many connections as the server admits.
 - That a full desk starts under the limit that it was filled under. That under a lower one, it
   either exits with 2 and loses nothing, or answers everything and makes every reversal. Its margins
-  for that were measured, on Linux. slow/restart.sh tries larger desks, and is run by hand.
+  for that were measured, on Linux. slow/large-and-restarted.sh tries larger desks, and is run by hand.

@@ -10,8 +10,8 @@
 // to a tenth. But one that restarts may have a lower limit, or need more for the same rows. So it
 // measures how far it is from them before it listens (`room_to_serve`).
 //
-// These numbers were measured, since the library's guides give few of them. test/restart.sh and
-// slow/restart.sh check them on the built program.
+// These numbers were measured, since the library's guides give few of them. The scripts
+// test/full-*.sh and slow/large-and-restarted.sh check them on the built program.
 import error
 import net
 import runtime

@@ -1,5 +1,5 @@
-// A simulated desk has no memory limit, so these tests begin at the refusal. test/memory.sh and
-// slow/retries.sh fill a real one.
+// A simulated desk has no memory limit, so these tests begin at the refusal. test/full-of-layers.sh
+// and slow/full-for-a-minute.sh fill a real one.
 import system { FakeLog }
 import tasks
 

@@ -11,7 +11,7 @@ with scenarios
 
 // ## Too little memory
 
-// A simulated desk has no real limit. test/restart.sh finds where a built one's is.
+// A simulated desk has no real limit. test/full-and-restarted.sh finds where a built one's is.
 test "a desk that's short of memory exits with 2 before it listens, and loses nothing" {
   with_server(() => {
     load_cat()

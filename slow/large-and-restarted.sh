@@ -2,7 +2,7 @@
 # Fills desks with small losses under random references, and restarts them under the same memory
 # limit and lower ones. It takes about five minutes on a RAM disk. After `stet build`, run it as:
 #
-#     TMPDIR=/dev/shm PROGRAM=$PWD/tmp/main PORT=7000 slow/restart.sh
+#     TMPDIR=/dev/shm PROGRAM=$PWD/tmp/main PORT=7000 slow/large-and-restarted.sh
 #
 # To have an earlier version do the filling, set FILLED_BY to that program.
 source "$(dirname "$0")/../test/helpers.bash"

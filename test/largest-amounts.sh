@@ -1,25 +1,8 @@
 #!/bin/bash
-# Runs the built server on real sockets: many handlers at once, the largest layer, a kill and a
-# clean stop. With DATA_THERE=1, it only starts if its data is there.
+# Takes the largest layer, losses and cap through the built server, a kill and a clean stop.
 source "$(dirname "$0")/helpers.bash"
 
-# Adds up the field $1 over the replies on standard input.
-total() { grep -o " $1=[0-9]*" | awk -F= '{ sum += $2 } END { print sum }'; }
-
 start_server
-
-# 100 handlers post 10 losses each, which together are more than the layer can pay.
-echo 'LOAD cat 100 100000 2 7.5%' | session underwriter > /dev/null
-handlers=()
-for handler in $(seq 100); do
-  seq -f "POST cat loss-$handler-%g 433" 10 | session handler > "replies-$handler.txt" &
-  handlers+=($!)
-done
-for handler in "${handlers[@]}"; do wait "$handler"; done
-expect_equal "$(cat replies-*.txt | total retained)" 100000
-expect_equal "$(cat replies-*.txt | total paid)" 300000
-expect_equal "$(cat replies-*.txt | total uncovered)" 33000
-expect_equal "$(cat replies-*.txt | total premium)" 15000
 
 # The largest layer is used up by the largest losses.
 most=1000000000000000
@@ -46,7 +29,3 @@ expect_equal "$(echo 'SHOW big' | session handler)" \
 
 kill "$server"
 wait "$server" || fail "the server didn't stop cleanly"
-
-status=0
-timeout 30 "$PROGRAM" --listen "127.0.0.1:$PORT" --data mistyped > /dev/null 2>&1 || status=$?
-expect_equal "$status" 2

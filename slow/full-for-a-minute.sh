@@ -2,7 +2,7 @@
 # Keeps posting to a full desk for over a minute. The log gains one line for the first minute's
 # refusals, and then a second. After `stet build`, run it as:
 #
-#     PROGRAM=$PWD/tmp/main PORT=7000 slow/retries.sh
+#     PROGRAM=$PWD/tmp/main PORT=7000 slow/full-for-a-minute.sh
 source "$(dirname "$0")/../test/helpers.bash"
 
 folder=$(mktemp -d)
