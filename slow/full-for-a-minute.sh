@@ -5,12 +5,10 @@
 #     PROGRAM=$PWD/tmp/main PORT=7000 slow/full-for-a-minute.sh
 source "$(dirname "$0")/../test/helpers.bash"
 
-folder=$(mktemp -d)
-trap 'kill "$server" 2> /dev/null || true; wait; rm -rf "$folder"' EXIT
-cd "$folder"
+enter_temporary_folder
 
 export STET_MEMORY=16M
-layer=$(printf '%064d' 0)  # The longest names fill the memory soonest.
+layer=$long
 
 posted=0
 post_thousand() {
@@ -29,9 +27,9 @@ post_until() {
   expect_equal "$(grep -cx 'ERR not_saved' replies.txt)" 1000
 }
 
-refusals_logged() { grep -c "^can't carry out a request" server.log || true; }
+refusals_logged() { count "^can't carry out a request" < server.log; }
 
-start_server 2> server.log
+start_server
 echo "LOAD $layer 0 1000000 0 0%" | session underwriter > /dev/null
 for _ in $(seq 200); do
   expect_equal "$(refusals_logged)" 0

@@ -7,9 +7,7 @@
 # To have an earlier version do the filling, set FILLED_BY to that program.
 source "$(dirname "$0")/../test/helpers.bash"
 
-folder=$(mktemp -d)
-trap 'kill "$server" 2> /dev/null || true; wait; rm -rf "$folder"' EXIT
-cd "$folder"
+enter_temporary_folder
 
 # Prints 2,000 postings. Their references are from the MD5 of $1 and of the numbers after it.
 postings() {
@@ -70,8 +68,7 @@ for is_stopped_first in false true; do
   copy_full_desk
   starts_with_memory 128M || fail "the server didn't start after a kill"
   if "$is_stopped_first"; then
-    kill "$server"
-    wait "$server"
+    stop_server
     starts_with_memory 128M || fail "the server didn't start after a clean stop"
   fi
   expect_mistake_is_reversed

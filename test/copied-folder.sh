@@ -9,16 +9,13 @@ printf '%s\n' 'LOAD hull 0 100 2 12.5%' 'LOAD gale 500 1000 2 10% cap=1000' \
 printf '%s\n' 'POST hull a 100' 'POST hull b 4' 'REVERSE hull b' \
   'POST gale a 1500 event=ana' 'POST gale d 10 event=mill' 'POST gale E 495 event=mill' \
   | session handler > /dev/null
-kill "$server"
-wait "$server" || fail "the server didn't stop cleanly"
+stop_server
 
 cp -a data backup
 rm -r data
 
 export DATA_THERE=1
-status=0
-timeout 30 "$PROGRAM" --listen "127.0.0.1:$PORT" --data data > /dev/null 2>&1 || status=$?
-expect_equal "$status" 2
+expect_refused_start
 
 rm -rf data
 mv backup data

@@ -67,10 +67,9 @@ expect_newcomer_can_work() {
   expect_equal "${reply%% *}" OK
 }
 
-start_server 2> server.log
+start_server
 
-# The longest names fill the memory soonest.
-layer=$(printf '%064d' 0)
+layer=$long
 echo "LOAD $layer 0 1000000 0 0%" | session underwriter > /dev/null
 seq -f '%064g' 0 9 | awk -v layer="$layer" '{ print "POST", layer, "e" NR, 1, "event=" $1 }' \
   | session handler > /dev/null

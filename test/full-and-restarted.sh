@@ -4,11 +4,6 @@
 # listening, it answers everything and makes every reversal, with as many connections as it admits.
 source "$(dirname "$0")/helpers.bash"
 
-long=$(printf '%064d' 0)
-
-# Counts the lines on standard input that match $1.
-count() { grep -c "$1" || true; }
-
 # Fills a new desk under a limit of $1 MB, kills it, and keeps its data in full/. It has $2 layers
 # whose rows will grow by as much as a reversal can make them.
 fill() {
@@ -19,7 +14,7 @@ fill() {
     | pipeline underwriter > /dev/null
   sed "s/.*/POST & $long 5\nPOST & x 7/" layers.txt | pipeline handler > /dev/null
 
-  # The longest names fill the memory soonest. These are in no order, and have capitals.
+  # These are in no order, and have capitals.
   for first in $(seq 1 2000 1000000); do
     seq "$first" $((first + 1999)) \
       | awk -v layer="$long" '{ name = sprintf("E%063d", $1 * 7919 % 1000003)

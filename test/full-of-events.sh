@@ -4,10 +4,10 @@
 source "$(dirname "$0")/helpers.bash"
 
 export STET_MEMORY=16M
-start_server 2> server.log
+start_server
 
-# Each payment is on an event of its own. The longest names fill the memory soonest.
-layer=$(printf '%064d' 0)
+# Each payment is on an event of its own.
+layer=$long
 echo "LOAD $layer 1 1000000 0 0% cap=3" | session underwriter > /dev/null
 for first in $(seq 1 1000 200000); do
   seq -f '%064g' "$first" $((first + 999)) > names.txt

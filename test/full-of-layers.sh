@@ -5,14 +5,10 @@ source "$(dirname "$0")/helpers.bash"
 
 export STET_MEMORY=16M
 
-# Counts the lines on standard input that match $1.
-count() { grep -c "$1" || true; }
-
-start_server 2> server.log
+start_server
 
 # This is the worst case for reversals. There are as many layers as fit, and each one's latest entry
 # has a far shorter reference than the entry before it, so reversing it makes the layer's row grow.
-long=$(printf '%064d' 0)
 for first in $(seq 1 1000 100000); do
   seq -f 'cat-%g' "$first" $((first + 999)) > names.txt
   sed 's/.*/LOAD & 0 1000 0 0%/' names.txt | pipeline underwriter > replies.txt
@@ -42,8 +38,7 @@ sed '1d; s/.*/REVERSE & x/' layers.txt | pipeline handler > replies.txt
 expect_equal "$(count '^OK .* capacity=995 ' < replies.txt)" $((layers - 1))
 
 # The server can read all of that back under the same limit.
-kill -9 "$server"
-wait "$server" 2> /dev/null || true
-start_server 2>> server.log
+kill_server
+start_server
 sed '1d; s/.*/SHOW &/' layers.txt | pipeline handler > replies.txt
 expect_equal "$(count '^OK .* capacity=995 ' < replies.txt)" $((layers - 1))

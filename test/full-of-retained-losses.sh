@@ -4,10 +4,10 @@
 source "$(dirname "$0")/helpers.bash"
 
 export STET_MEMORY=16M
-start_server 2> server.log
+start_server
 
-# The longest names fill the memory soonest. Half of the losses share one event.
-layer=$(printf '%064d' 0)
+# Half of the losses share one event.
+layer=$long
 echo "LOAD $layer 1000000 1000 2 10%" | session underwriter > /dev/null
 echo "POST $layer first 1001500" | session handler > /dev/null
 before=$(echo "SHOW $layer" | session handler)
@@ -27,9 +27,8 @@ expect_equal "$(grep -c "^OK .* capacity=1500 total_premium=50 latest=$latest$" 
   $((entries - 1))
 
 # The server can read all of that back under the same limit.
-kill -9 "$server"
-wait "$server" 2> /dev/null || true
-start_server 2>> server.log
+kill_server
+start_server
 expect_equal "$(echo "REVERSE $layer $latest" | session handler | cut -d ' ' -f 1)" OK
 expect_equal "$(echo "SHOW $layer" | session handler)" "$before"
 expect_equal "$(echo "EVENTS $layer" | session handler)" OK

@@ -1,25 +1,68 @@
-# What the scripts in this folder share. The test runner sets PROGRAM and PORT.
+# What the scripts in test/ and slow/ share. The test runner sets PROGRAM and PORT.
 set -e
 trap 'kill "$server" 2> /dev/null || true' EXIT
 
 export UNDERWRITERS=uma:secret-of-the-underwriter HANDLERS=hal:secret-of-the-handler
 
-start_server() {
-  rm -f ready.txt
-  "$PROGRAM" --listen "127.0.0.1:$PORT" --data data > ready.txt &
-  server=$!
-  wait_until_listening
-}
-
-wait_until_listening() {
-  for _ in $(seq 300); do
-    grep -qs listening ready.txt && return
-    sleep 0.1
-  done
-  fail "the server didn't start"
-}
+# The longest name, for a layer, a reference or an event. Such names fill the memory soonest.
+long=$(printf '%064d' 0)
 
 fail() { echo "$(basename "$0"): $1" >&2; exit 1; }
+
+expect_equal() { [ "$1" = "$2" ] || fail "expected '$2' but got '$1'"; }
+
+# Counts the lines on standard input that match $1.
+count() { grep -c "$1" || true; }
+
+# The test runner gives each script an empty folder. One that's run by hand calls this instead.
+enter_temporary_folder() {
+  folder=$(mktemp -d)
+  trap 'kill "$server" 2> /dev/null || true; wait; rm -rf "$folder"' EXIT
+  cd "$folder"
+}
+
+# ## Starting and stopping
+
+# Launches the server on data/, and succeeds once it says that it's listening. Otherwise it has to
+# exit within $1 seconds, with 2. It writes to output.txt and server.log, and may open `file_limit`
+# files if that's set.
+try_to_start() {
+  rm -f output.txt
+  (
+    [ -z "$file_limit" ] || ulimit -n "$file_limit"
+    exec "$PROGRAM" --listen "127.0.0.1:$PORT" --data data > output.txt 2> server.log
+  ) &
+  server=$!
+  for _ in $(seq $(($1 * 20))); do
+    grep -qs listening output.txt && return
+    kill -0 "$server" 2> /dev/null || break
+    sleep 0.05
+  done
+  kill -0 "$server" 2> /dev/null && fail "the server neither started nor exited"
+
+  local status=0
+  wait "$server" || status=$?
+  [ "$status" = 2 ] || fail "the server exited with $status: $(cat server.log)"
+  expect_equal "$(cat output.txt)" ""
+  return 1
+}
+
+start_server() { try_to_start 30 || fail "the server didn't start: $(cat server.log)"; }
+
+expect_refused_start() { if try_to_start 30; then fail "the server started"; fi; }
+
+# Succeeds if the server starts under the memory limit $1. If not, it has to ask for more memory.
+starts_with_memory() {
+  STET_MEMORY=$1 try_to_start 120 && return
+  grep -q 'needs more memory' server.log || fail "the server didn't ask for more memory at $1"
+  return 1
+}
+
+stop_server() { kill "$server"; wait "$server" || fail "the server didn't stop cleanly"; }
+
+kill_server() { kill -9 "$server"; wait "$server" 2> /dev/null || true; }
+
+# ## Sending requests
 
 # Signs in with the role $1, sends each line of standard input, and prints each reply.
 session() (
@@ -41,30 +84,7 @@ pipeline() (
   timeout 120 head -n "$(wc -l <<< "$requests")" <&3 | tail -n +2
 )
 
-expect_equal() { [ "$1" = "$2" ] || fail "expected '$2' but got '$1'"; }
-
-kill_server() { kill -9 "$server"; wait "$server" 2> /dev/null || true; }
-
-# Starts the server with the memory limit $1, and succeeds once it says that it's listening. The
-# only other thing that it may do is to exit with 2, and say that it needs more memory.
-starts_with_memory() {
-  rm -f ready.txt
-  STET_MEMORY=$1 "$PROGRAM" --listen "127.0.0.1:$PORT" --data data > ready.txt 2> server.log &
-  server=$!
-  for _ in $(seq 2400); do
-    grep -qs listening ready.txt && return
-    kill -0 "$server" 2> /dev/null || break
-    sleep 0.05
-  done
-  kill -0 "$server" 2> /dev/null && fail "the server neither started nor exited at $1"
-
-  local status=0
-  wait "$server" || status=$?
-  expect_equal "$status" 2
-  expect_equal "$(cat ready.txt)" ""
-  grep -q 'needs more memory' server.log || fail "the server didn't ask for more memory at $1"
-  return 1
-}
+# ## Crowds
 
 # Signs handlers in until the server is full. Each but the first sends the line $1 a hundred times,
 # and doesn't read the replies.

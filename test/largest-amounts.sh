@@ -11,13 +11,11 @@ seq -f "POST big loss-%g $most" 1001 | session handler > /dev/null
 exhausted="OK limit_left=0 reinstatements_left=0 capacity=0 total_premium=$((1000 * most)) latest=loss-1001"
 
 # The largest cap is reached by an event with the longest name, in two payments.
-long=$(printf '%064d' 0)
 echo "LOAD $long 0 $most 1000 100% cap=$most" | session underwriter > /dev/null
 printf "POST $long %s %s event=$long\n" first 1 "$long" $((most - 1)) | session handler > /dev/null
 
 # It's all still there after a kill, and can be reversed.
-kill -9 "$server"
-wait "$server" 2> /dev/null || true
+kill_server
 export DATA_THERE=1
 start_server
 expect_equal "$(echo 'SHOW big' | session handler)" "$exhausted"
@@ -27,5 +25,4 @@ seq -f 'REVERSE big loss-%g' 1001 -1 1 | session handler > /dev/null
 expect_equal "$(echo 'SHOW big' | session handler)" \
   "OK limit_left=$most reinstatements_left=1000 capacity=$((1001 * most)) total_premium=0"
 
-kill "$server"
-wait "$server" || fail "the server didn't stop cleanly"
+stop_server

@@ -3,9 +3,7 @@
 # that are signed in keep working.
 source "$(dirname "$0")/helpers.bash"
 
-(ulimit -n 200; exec "$PROGRAM" --listen "127.0.0.1:$PORT" --data data > ready.txt) &
-server=$!
-wait_until_listening
+file_limit=200 start_server
 echo 'LOAD cat 0 1000 0 0%' | session underwriter > /dev/null
 
 admitted=()

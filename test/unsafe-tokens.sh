@@ -5,13 +5,10 @@ source "$(dirname "$0")/helpers.bash"
 
 # Starts the server with the setting $1, whose token is $2. The error has to name the rest.
 expect_refusal() {
-  status=0
-  env "$1" timeout 30 "$PROGRAM" --listen "127.0.0.1:$PORT" --data data > out.txt 2> error.txt \
-    || status=$?
-  expect_equal "$status" 2
-  expect_equal "$(cat out.txt)" ""
-  if grep -F -e "$2" -e secret-of error.txt >&2; then fail "a token was shown"; fi
-  for name in "${@:3}"; do grep -q "^error: .*$name" error.txt || fail "$name wasn't named"; done
+  local -x "$1"
+  expect_refused_start
+  if grep -F -e "$2" -e secret-of server.log >&2; then fail "a token was shown"; fi
+  for name in "${@:3}"; do grep -q "^error: .*$name" server.log || fail "$name wasn't named"; done
 }
 
 expect_refusals() {
@@ -31,8 +28,7 @@ expect_refusals
 start_server
 echo 'LOAD cat 100 1000 2 10%' | session underwriter > /dev/null
 printf 'POST cat storm 800\nPOST cat flood 600\n' | session handler > /dev/null
-kill "$server"
-wait "$server"
+stop_server
 
 before=$(describe_data)
 expect_refusals
