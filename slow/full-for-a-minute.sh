@@ -8,35 +8,26 @@ source "$(dirname "$0")/../test/helpers.bash"
 enter_temporary_folder
 
 export STET_MEMORY=16M
-layer=$long
-
-posted=0
-post_thousand() {
-  seq -f "POST $layer %064.0f 1" $((posted + 1)) $((posted + 1000)) | pipeline handler > replies.txt
-  posted=$((posted + 1000))
-}
-
-# Posts until SECONDS is $1. Memory can come and go a little at the edge, so it then goes on until
-# 1,000 in a row are refused.
-post_until() {
-  while [ "$SECONDS" -lt "$1" ]; do post_thousand; done
-  for _ in $(seq 20); do
-    post_thousand
-    grep -q '^OK ' replies.txt || break
-  done
-  expect_equal "$(grep -cx 'ERR not_saved' replies.txt)" 1000
-}
 
 refusals_logged() { count "^can't carry out a request" < server.log; }
 
-start_server
-echo "LOAD $layer 0 1000000 0 0%" | session underwriter > /dev/null
-for _ in $(seq 200); do
+# Nothing may be logged until the first refusal. SECONDS is reset before each batch until then.
+first_refused() {
+  if any_refused; then return; fi
   expect_equal "$(refusals_logged)" 0
   SECONDS=0
-  post_thousand
-  if grep -q '^ERR' replies.txt; then break; fi
-done
+  return 1
+}
+
+# Posts until SECONDS is $1, and then until a whole batch is refused.
+post_until() {
+  while [ "$SECONDS" -lt "$1" ]; do send_batch long_losses; done
+  fill_until all_refused long_losses 20
+}
+
+start_server
+echo "LOAD $long 0 1000000 0 0%" | session underwriter > /dev/null
+fill_until first_refused long_losses 200
 
 # The first refusal came after SECONDS was reset, and by `refused_by`.
 refused_by=$SECONDS

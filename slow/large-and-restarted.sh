@@ -9,30 +9,22 @@ source "$(dirname "$0")/../test/helpers.bash"
 
 enter_temporary_folder
 
-# Prints 2,000 postings. Their references are from the MD5 of $1 and of the numbers after it.
-postings() {
-  perl -MDigest::MD5=md5_hex \
-    -e 'print "POST cat ", substr(md5_hex($_), 0, 12), " 5\n" for $ARGV[0] .. $ARGV[0] + 1999' "$1"
+batch_size=2000
+
+# The references are from the MD5 of 0, 1, 2 and so on.
+small_losses() {
+  perl -MDigest::MD5=md5_hex -ne 'print "POST cat ", substr(md5_hex($_ - 1), 0, 12), " 5\n"'
 }
 
 # Fills a new desk under the limit $1, kills it, and keeps its data in full/.
 fill() {
-  rm -rf data full confirmed.txt
-  PROGRAM=${FILLED_BY:-$PROGRAM} starts_with_memory "$1"
+  PROGRAM=${FILLED_BY:-$PROGRAM} start_new_desk "$1"
   printf 'LOAD %s 500 1000 1 10%%\n' cat fire | session underwriter > /dev/null
   printf 'POST fire %s\n' 'claim-2027-000123/instalment-1 900' 'oops 1300' \
     | session handler > /dev/null
-  for first in $(seq 0 2000 10000000); do
-    postings "$first" > requests.txt
-    pipeline handler < requests.txt > replies.txt
-    grep -q '^OK ' replies.txt || break
-    paste requests.txt replies.txt | awk -F '\t' '$2 ~ /^OK / { print $1 }' >> confirmed.txt
-  done
-  kill_server
-  mv data full
+  fill_until all_refused small_losses 5000
+  kill_and_keep_full_desk
 }
-
-copy_full_desk() { rm -rf data; cp -r full data; }
 
 # Connections take memory from the store too, so this has as many as the server admits.
 expect_mistake_is_reversed() {
@@ -59,7 +51,7 @@ done
 copy_full_desk
 if starts_with_memory 16M; then fail "the server started at 16M"; fi
 starts_with_memory 32M || fail "the server didn't start again at 32M"
-expect_equal "$(pipeline handler < confirmed.txt | grep -c '^ALREADY ')" "$(wc -l < confirmed.txt)"
+expect_nothing_was_lost
 expect_mistake_is_reversed
 kill_server
 

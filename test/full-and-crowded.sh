@@ -49,19 +49,19 @@ gather_handlers() {
 repeat() { seq "$1" | sed "s/.*/$2/"; }
 
 expect_handler_can_work() {
-  reply=$(ask "$handler" "SHOW $layer")
+  reply=$(ask "$handler" "SHOW $long")
   expect_equal "${reply%% *}" OK
   latest=${reply##*latest=}
-  expect_equal "$(ask "$handler" "SHOW $layer event=$layer" | cut -d ' ' -f 2)" payments=1
-  expect_equal "$(ask "$handler" "EVENTS $layer" | wc -w)" 11
-  expect_equal "$(ask "$handler" "POST $layer $latest 1" | cut -d ' ' -f 1)" ALREADY
-  expect_equal "$(ask "$handler" "REVERSE $layer $latest" | cut -d ' ' -f 1)" OK
+  expect_equal "$(ask "$handler" "SHOW $long event=$long" | cut -d ' ' -f 2)" payments=1
+  expect_equal "$(ask "$handler" "EVENTS $long" | wc -w)" 11
+  expect_equal "$(ask "$handler" "POST $long $latest 1" | cut -d ' ' -f 1)" ALREADY
+  expect_equal "$(ask "$handler" "REVERSE $long $latest" | cut -d ' ' -f 1)" OK
 }
 
 # The server may take a moment to notice that the crowd has left.
 expect_newcomer_can_work() {
   for _ in $(seq 100); do
-    reply=$(echo "SHOW $layer" | session handler 2> /dev/null) && break
+    reply=$(echo "SHOW $long" | session handler 2> /dev/null) && break
     sleep 0.1
   done
   expect_equal "${reply%% *}" OK
@@ -69,15 +69,10 @@ expect_newcomer_can_work() {
 
 start_server
 
-layer=$long
-echo "LOAD $layer 0 1000000 0 0%" | session underwriter > /dev/null
-seq -f '%064g' 0 9 | awk -v layer="$layer" '{ print "POST", layer, "e" NR, 1, "event=" $1 }' \
+echo "LOAD $long 0 1000000 0 0%" | session underwriter > /dev/null
+seq 0 9 | long_names | awk -v layer="$long" '{ print "POST", layer, "e" NR, 1, "event=" $1 }' \
   | session handler > /dev/null
-for first in $(seq 1 1000 200000); do
-  seq -f "POST $layer %064g 1" "$first" $((first + 999)) | pipeline handler > replies.txt
-  grep -q '^OK ' replies.txt || break
-done
-expect_equal "$(sort -u replies.txt)" "ERR not_saved"
+fill_until all_refused long_losses 200
 
 exec {handler}<> "/dev/tcp/127.0.0.1/$PORT"
 expect_equal "$(ask "$handler" 'LOGIN handler secret-of-the-handler')" OK
@@ -97,7 +92,7 @@ expect_to_survive gather_strangers ''
 expect_to_survive gather_strangers "$(printf '%01000d' 0)"
 expect_to_survive gather_strangers $'LOGIN handler guess\n'
 expect_to_survive gather_handlers ''
-expect_to_survive gather_handlers "$(repeat 500 "SHOW $layer")"
-expect_to_survive gather_handlers "$(repeat 500 "EVENTS $layer")"
-expect_to_survive gather_handlers "$(repeat 300 "POST $layer $layer 1")"
+expect_to_survive gather_handlers "$(repeat 500 "SHOW $long")"
+expect_to_survive gather_handlers "$(repeat 500 "EVENTS $long")"
+expect_to_survive gather_handlers "$(repeat 300 "POST $long $long 1")"
 expect_to_survive gather_handlers "$(repeat 30 "SHOW $(printf 'a %.0s' $(seq 500))")"

@@ -4,28 +4,24 @@
 # listening, it answers everything and makes every reversal, with as many connections as it admits.
 source "$(dirname "$0")/helpers.bash"
 
+batch_size=2000
+
+# Each is on an event of its own. The names are of the longest size, in no order, and have capitals.
+scattered_payments() {
+  awk -v layer="$long" '{ name = sprintf("E%063d", $1 * 7919 % 1000003)
+                          print "POST", layer, name, 1, "event=" name }'
+}
+
 # Fills a new desk under a limit of $1 MB, kills it, and keeps its data in full/. It has $2 layers
 # whose rows will grow by as much as a reversal can make them.
 fill() {
-  rm -rf data full confirmed.txt
-  starts_with_memory "$1M"
+  start_new_desk "$1M"
   seq -f 'cat-%g' "$2" > layers.txt
   { echo "$long"; cat layers.txt; } | sed 's/.*/LOAD & 0 1000 0 0%/' \
     | pipeline underwriter > /dev/null
   sed "s/.*/POST & $long 5\nPOST & x 7/" layers.txt | pipeline handler > /dev/null
-
-  # These are in no order, and have capitals.
-  for first in $(seq 1 2000 1000000); do
-    seq "$first" $((first + 1999)) \
-      | awk -v layer="$long" '{ name = sprintf("E%063d", $1 * 7919 % 1000003)
-                                print "POST", layer, name, 1, "event=" name }' > requests.txt
-    pipeline handler < requests.txt > replies.txt
-    grep -q '^OK ' replies.txt || break
-    paste requests.txt replies.txt | awk -F '\t' '$2 ~ /^OK / { print $1 }' >> confirmed.txt
-  done
-  expect_equal "$(sort -u replies.txt)" "ERR not_saved"
-  kill_server
-  mv data full
+  fill_until all_refused scattered_payments 500
+  kill_and_keep_full_desk
 }
 
 # Sends standard input from within the crowd, and expects each reply to match $1.
@@ -50,8 +46,7 @@ expect_full_service() {
 check_restarts() {
   fill "$1" "$3"
   for limit in $(seq "$1" "-$2" 16); do
-    rm -rf data
-    cp -r full data
+    copy_full_desk
     starts_with_memory "${limit}M" || break
     expect_full_service
     kill_server
@@ -59,7 +54,7 @@ check_restarts() {
 
   if starts_with_memory 16M; then fail "a desk that was filled at $1 MB started at 16"; fi
   starts_with_memory "$1M" || fail "the server didn't start again at $1 MB"
-  expect_equal "$(pipeline handler < confirmed.txt | count '^ALREADY ')" "$(wc -l < confirmed.txt)"
+  expect_nothing_was_lost
   kill_server
   [ "$limit" != "$1" ] || fail "the server didn't start under the limit that it was filled under"
 }

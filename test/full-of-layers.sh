@@ -9,22 +9,20 @@ start_server
 
 # This is the worst case for reversals. There are as many layers as fit, and each one's latest entry
 # has a far shorter reference than the entry before it, so reversing it makes the layer's row grow.
-for first in $(seq 1 1000 100000); do
-  seq -f 'cat-%g' "$first" $((first + 999)) > names.txt
-  sed 's/.*/LOAD & 0 1000 0 0%/' names.txt | pipeline underwriter > replies.txt
-  sed "s/.*/POST & $long 5\nPOST & x 7/" names.txt | pipeline handler >> replies.txt
-  [ "$(count '^OK ' < replies.txt)" = 3000 ] || break
-  cat names.txt >> layers.txt
-done
-layers=$(wc -l < layers.txt)
+layers_that_will_grow() {
+  sed 's/^/cat-/' > names.txt
+  sed 's/.*/LOAD & 0 1000 0 0%/' names.txt
+  sed "s/.*/POST & $long 5\nPOST & x 7/" names.txt
+}
+
+fill_until any_refused layers_that_will_grow 100
+layers=$((numbers_used - batch_size))  # Some of the last batch were refused.
+seq -f 'cat-%g' "$layers" > layers.txt
 [ "$layers" -ge 10000 ] || fail "only $layers layers fitted"
 
-# Memory can come and go a little at the edge, so this goes on until 1,000 in a row are refused.
-for first in $(seq 1 1000 20000); do
-  seq -f 'POST cat-1 %064g 1' "$first" $((first + 999)) | pipeline handler > replies.txt
-  [ "$(count '^OK ' < replies.txt)" != 0 ] || break
-done
-expect_equal "$(sort -u replies.txt)" "ERR not_saved"
+losses_on_first_layer() { long_names | sed 's/.*/POST cat-1 & 1/'; }
+
+fill_until all_refused losses_on_first_layer 20
 expect_equal "$(echo 'LOAD new 0 1 0 0%' | session underwriter)" "ERR not_saved"
 expect_equal "$(echo 'POST cat-2 y 1' | session handler)" "ERR not_saved"
 

@@ -84,6 +84,67 @@ pipeline() (
   timeout 120 head -n "$(wc -l <<< "$requests")" <&3 | tail -n +2
 )
 
+# ## Filling a desk
+
+batch_size=1000
+numbers_used=0
+
+# Sends a batch of requests, and adds those that got OK to confirmed.txt. The function $1 reads the
+# batch's numbers and prints its requests, with any LOADs first.
+send_batch() {
+  seq $((numbers_used + 1)) $((numbers_used + batch_size)) | "$1" > requests.txt
+  numbers_used=$((numbers_used + batch_size))
+  {
+    if grep -q '^LOAD ' requests.txt; then grep '^LOAD ' requests.txt | pipeline underwriter; fi
+    grep -v '^LOAD ' requests.txt | pipeline handler
+  } > replies.txt
+  expect_equal "$(wc -l < replies.txt)" "$(wc -l < requests.txt)"
+  paste requests.txt replies.txt | awk -F '\t' '$2 ~ /^OK / { print $1 }' >> confirmed.txt
+}
+
+# Sends batches from the function $2 until the function $1 succeeds, which has to be within $3.
+fill_until() {
+  for _ in $(seq "$3"); do
+    send_batch "$2"
+    if "$1"; then return; fi
+  done
+  fail "the desk wasn't full after $3 batches"
+}
+
+any_refused() { grep -qv '^OK ' replies.txt; }
+
+# Memory can come and go a little at the edge, so a desk is only full once a whole batch is refused.
+all_refused() {
+  if grep -q '^OK ' replies.txt; then return 1; fi
+  expect_equal "$(sort -u replies.txt)" "ERR not_saved"
+}
+
+# Turns each number into a name of the longest size.
+long_names() { awk '{ printf "%064d\n", $1 }'; }
+
+# Turns each number into a loss of one cent on the layer `$long`.
+long_losses() { long_names | sed "s/.*/POST $long & 1/"; }
+
+# Prints the reference of each posting in confirmed.txt.
+confirmed_references() { awk '$1 == "POST" { print $3 }' confirmed.txt; }
+
+# ## Restarting a full desk
+
+# Starts an empty desk under the memory limit $1.
+start_new_desk() {
+  rm -rf data full confirmed.txt
+  numbers_used=0
+  starts_with_memory "$1" || fail "an empty desk didn't start at $1"
+}
+
+kill_and_keep_full_desk() { kill_server; mv data full; }
+
+copy_full_desk() { rm -rf data; cp -r full data; }
+
+expect_nothing_was_lost() {
+  expect_equal "$(pipeline handler < confirmed.txt | count '^ALREADY ')" "$(wc -l < confirmed.txt)"
+}
+
 # ## Crowds
 
 # Signs handlers in until the server is full. Each but the first sends the line $1 a hundred times,
