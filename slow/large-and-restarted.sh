@@ -30,10 +30,11 @@ fill() {
 expect_mistake_is_reversed() {
   split="retained=500 paid=800 uncovered=0 within_limit=600 past_limit=200 reinstated=200 premium=20"
   cover="limit_left=600 reinstatements_left=1 capacity=1600 total_premium=0"
-  gather_crowd 'SHOW cat'
-  expect_equal "$(echo 'REVERSE fire oops' | pipeline_in_crowd)" \
+  seat_handler
+  gather_crowd "$(repeat 100 'SHOW cat')"
+  expect_equal "$(echo 'REVERSE fire oops' | pipeline_as_seated)" \
     "OK $split $cover latest=claim-2027-000123/instalment-1"
-  dismiss_crowd
+  disconnect "$handler" "${crowd[@]}"
 }
 
 fill 16M

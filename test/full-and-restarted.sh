@@ -24,22 +24,24 @@ fill() {
   kill_and_keep_full_desk
 }
 
-# Sends standard input from within the crowd, and expects each reply to match $1.
+# Sends standard input as the seated handler, and expects each reply to match $1.
 expect_replies() {
   cat > requests.txt
-  pipeline_in_crowd < requests.txt > replies.txt || true
+  pipeline_as_seated < requests.txt > replies.txt || true
   [ "$(count "$1" < replies.txt)" = "$(wc -l < requests.txt)" ] \
     || fail "at $limit MB, '$(head -n 1 requests.txt)' got '$(grep -v -m 1 "$1" replies.txt)'"
 }
 
 expect_full_service() {
-  gather_crowd "EVENTS $long"
-  [ ${#crowd[@]} -gt $((limit * 3 / 4)) ] || fail "only ${#crowd[@]} connections at $limit MB"
+  seat_handler
+  gather_crowd "$(repeat 100 "EVENTS $long")"
+  connections=$((1 + ${#admitted[@]}))
+  [ "$connections" -ge $((limit * 3 / 4)) ] || fail "only $connections connections at $limit MB"
   sed 's/.*/REVERSE & x/' layers.txt | expect_replies "^OK .* capacity=995 .* latest=$long$"
   printf '%s\n' 'SHOW cat-1' "EVENTS $long" | expect_replies '^OK '
   printf '%s\n' "POST cat-1 $long 5" 'REVERSE cat-1 x' | expect_replies '^ALREADY '
-  dismiss_crowd
-  if grep 'task stopped' server.log >&2; then fail "the server ran out of memory at $limit MB"; fi
+  disconnect "$handler" "${crowd[@]}"
+  expect_no_task_stopped "the server ran out of memory at $limit MB"
 }
 
 # The arguments are the limit to fill the desk under, the step to lower it by, and how many layers.

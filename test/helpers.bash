@@ -147,28 +147,68 @@ expect_nothing_was_lost() {
 
 # ## Crowds
 
-# Signs handlers in until the server is full. Each but the first sends the line $1 a hundred times,
-# and doesn't read the replies.
-gather_crowd() {
+# Opens a connection, whose file descriptor is then in `connection`.
+connect() {
   trap '' PIPE  # A write to a connection that was turned away mustn't end the script.
-  crowd=()
-  requests=$(seq 100 | sed "s/.*/$1/")
-  while true; do
-    exec {connection}<> "/dev/tcp/127.0.0.1/$PORT"
-    crowd+=($connection)
-    echo 'LOGIN handler secret-of-the-handler' >&$connection
-    read -r -t 20 reply <&$connection || fail "no reply to a sign-in"
-    [ "$reply" = OK ] || break
-    [ ${#crowd[@]} = 1 ] || echo "$requests" >&$connection
-  done
-  expect_equal "$reply" "ERR too_many_connections"
+  exec {connection}<> "/dev/tcp/127.0.0.1/$PORT"
 }
 
-# Like `pipeline`, on the crowd's first connection.
-pipeline_in_crowd() (
+# Sends the line $2 on the open connection $1, and prints the reply.
+ask() {
+  echo "$2" >&"$1"
+  read -r -t 20 reply <&"$1" || fail "no reply to $2"
+  echo "$reply"
+}
+
+# Prints the line $2, $1 times.
+repeat() { seq "$1" | sed "s/.*/$2/"; }
+
+# Signs in the one handler who works on while a crowd gathers. Its connection is in `handler`.
+seat_handler() {
+  connect
+  handler=$connection
+  expect_equal "$(ask "$handler" 'LOGIN handler secret-of-the-handler')" OK
+}
+
+# Like `pipeline`, on that handler's connection.
+pipeline_as_seated() (
   requests=$(cat)
-  cat <<< "$requests" >&"${crowd[0]}" &
-  timeout 120 head -n "$(wc -l <<< "$requests")" <&"${crowd[0]}"
+  cat <<< "$requests" >&"$handler" &
+  timeout 120 head -n "$(wc -l <<< "$requests")" <&"$handler"
 )
 
-dismiss_crowd() { for connection in "${crowd[@]}"; do exec {connection}>&-; done; }
+# Signs handlers in until the server is full. As each gets in, it sends the lines $1, if any, and
+# doesn't read the replies. If the last crowd may still be leaving, pass how many to wait for as $2.
+# All the connections are then in `crowd`, and those that got in are also in `admitted`.
+gather_crowd() {
+  crowd=() admitted=()
+  for _ in $(seq 600); do
+    connect
+    crowd+=($connection)
+    reply=$(ask "$connection" 'LOGIN handler secret-of-the-handler')
+    if [ "$reply" = OK ]; then
+      admitted+=($connection)
+      [ -z "$1" ] || echo "$1" >&$connection
+      continue
+    fi
+    expect_equal "$reply" "ERR too_many_connections"
+    [ ${#admitted[@]} -lt "${2:-0}" ] || return 0
+    sleep 0.1
+  done
+  fail "the crowd ended with ${#admitted[@]} admitted, and the reply '$reply'"
+}
+
+disconnect() { for connection in "$@"; do exec {connection}>&-; done; }
+
+# Prints the reply to $1 on a new connection. The server may take a moment to notice that there's
+# room for one.
+ask_as_newcomer() {
+  for _ in $(seq 100); do
+    echo "$1" | session handler 2> /dev/null && return
+    sleep 0.1
+  done
+  fail "a newcomer couldn't sign in"
+}
+
+# Fails, with the message $1, if the server has logged that it stopped a task.
+expect_no_task_stopped() { if grep 'task stopped' server.log >&2; then fail "$1"; fi; }

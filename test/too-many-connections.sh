@@ -6,28 +6,15 @@ source "$(dirname "$0")/helpers.bash"
 file_limit=200 start_server
 echo 'LOAD cat 0 1000 0 0%' | session underwriter > /dev/null
 
-admitted=()
-for _ in $(seq 200); do
-  exec {connection}<> "/dev/tcp/127.0.0.1/$PORT"
-  echo 'LOGIN handler secret-of-the-handler' >&$connection
-  read -r -t 60 reply <&$connection || fail "no reply to a sign-in"
-  [ "$reply" = OK ] || break
-  admitted+=($connection)
-done
-expect_equal "$reply" "ERR too_many_connections"
+gather_crowd
 [ ${#admitted[@]} -ge 20 ] || fail "only ${#admitted[@]} connections were admitted"
 
 # Nobody was put out to make room, and the store still has the files that it needs.
 for connection in "${admitted[@]}"; do
-  echo "POST cat loss-$connection 1" >&$connection
-  read -r -t 60 reply <&$connection || fail "no reply to a posting"
-  expect_equal "${reply%% *}" OK
+  expect_equal "$(ask "$connection" "POST cat loss-$connection 1" | cut -d ' ' -f 1)" OK
 done
 
 # Once some leave, there's room again.
-for connection in "${admitted[@]:0:10}"; do exec {connection}>&-; done
-for _ in $(seq 100); do
-  reply=$(echo 'SHOW cat' | session handler 2> /dev/null) && break
-  sleep 0.1
-done
+disconnect "${admitted[@]:0:10}"
+reply=$(ask_as_newcomer 'SHOW cat')
 expect_equal "$(grep -o 'capacity=[0-9]*' <<< "$reply")" "capacity=$((1000 - ${#admitted[@]}))"
