@@ -47,8 +47,6 @@
 - Commands, names and references are case-sensitive.
 - A line with a word too many gets `ERR wrong_arguments`, whatever else is wrong with its arguments.
 - A rate may have a sign or an exponent, so `+10%` and `1e1%` both mean `10%`.
-- The connection is closed after a failed sign-in, an unknown command, an empty line or a line of
-  over 1,024 bytes.
 - A connection is closed after 30 seconds of silence before sign-in, or 30 minutes after.
 - A line has 30 seconds to arrive once it has begun. One that has no newline when its connection
   ends isn't carried out.

@@ -1,43 +1,39 @@
 # Treaty Capacity Desk
 
-A TCP server that keeps the cover that's left on each layer of an excess-of-loss treaty.
-Underwriters load the layers, and claims handlers post paid losses. Each reply gives the loss's
-split, the reinstatement premium and the remaining capacity, in whole cents.
+The desk tells reinsurance brokers and insurers how much cover is left on each layer of an
+excess-of-loss treaty. Underwriters load each layer's terms, and claims handlers post paid losses.
+The desk splits each loss into what the insurer retains, what the layer pays and what's uncovered.
+When a loss runs past the limit, it reinstates the limit and works out the premium for that.
 
-## Running it
+It's a TCP server, and each request and reply is one line of text. All amounts are whole cents.
+
+## Post a first loss
+Build the desk, and start it with a token for an underwriter and one for a claims handler:
 
     stet build
     export UNDERWRITERS=uma:example-underwriter-token HANDLERS=hal:example-handler-token
     tmp/main --listen 127.0.0.1:7000 --data data
 
-`UNDERWRITERS`, `HANDLERS` and the optional `BROKERS` each hold comma-separated `name:token` pairs.
-Each may instead be a JSON object, as in `{"token":"name"}`. Use 16 random bytes or more for a real
-token. If a token is under 16 bytes, or is in two of the settings, the desk says where and exits
-with 2, before it listens or touches its data. Someone who holds two roles needs a token for each.
-
-Nothing is encrypted, so keep the desk on a private network or behind a tunnel. SIGTERM stops it,
-and the folder that `--data` names has all its state.
-
-After the first start, set `DATA_THERE=1`, and the desk won't start if its data is missing. Without
-that, a mistyped folder gives an empty desk, which would pay the same losses again. The desk makes
-no backups by itself (`stet doc BACKUPS`). Its memory limit is the machine's, or `STET_MEMORY` if
-that's set, as in `STET_MEMORY=2G` ([if it needs more](#if-it-needs-more-memory)).
-
-Data from before events and caps opens as it is. Once they've been used, that older program won't
-start on it. Don't go back to an earlier program once an older entry has been reversed, either. It
-would start, but could make that entry the latest. If it has, this version puts that right before it
-listens, and logs the layer's name. It doesn't start if it can't save the correction.
-
-In another bash shell, load a layer of $10 in excess of $1, with two reinstatements at 10%, and post
-two losses:
+Once it says that it's listening, open another bash shell. These lines load a layer of $10 in excess
+of $1, with two reinstatements at 10%, and then post two losses to it:
 
     desk() { exec 3<> /dev/tcp/127.0.0.1/7000; printf '%s\n' "$@" >&3; head -n $# <&3; }
     desk 'LOGIN underwriter example-underwriter-token' 'LOAD cat 100 1000 2 10%'
     desk 'LOGIN handler example-handler-token' 'POST cat storm 800' 'POST cat flood 600'
 
-The second loss straddles the limit, so the last reply is:
+Each request gets one reply:
 
+    OK
+    OK limit_left=1000 reinstatements_left=2 capacity=3000 total_premium=0
+    OK
+    OK retained=100 paid=700 uncovered=0 within_limit=700 past_limit=0 reinstated=0 premium=0 limit_left=300 reinstatements_left=2 capacity=2300 total_premium=0 latest=storm
     OK retained=100 paid=500 uncovered=0 within_limit=300 past_limit=200 reinstated=200 premium=20 limit_left=800 reinstatements_left=1 capacity=1800 total_premium=20 latest=flood
+
+The layer paid 500 of the flood. The first 300 used up its limit, and the other 200 came from a
+reinstated limit, at a premium of 20.
+
+Press Ctrl-C to stop the desk. Read [Running a real desk](#running-a-real-desk) before you trust it
+with real losses.
 
 ## What an underwriter should know
 These four rules decide the money, and a treaty's wording may differ. The examples are in cents, on
@@ -98,6 +94,7 @@ A reversed entry leaves its event's totals, so the event's next payment bears an
 had borne. An event with no standing payment left is gone from `SHOW` and `EVENTS`.
 
 ## The protocol
+### Requests
 A request is one line of words, and gets one line in reply.
 
 | Request | Who may send it | What it does |
@@ -117,18 +114,11 @@ A request is one line of words, and gets one line in reply.
 - A reference, or the name of a layer or an event, is 1 to 64 ASCII letters, digits or `-_./`, and
   begins with a letter or a digit.
 
-A reply begins with `OK`, `ALREADY` or `ERR`. `OK` means that the change is on disk, though it can
-still be lost [if the journal is damaged](#if-the-journal-is-damaged). `ALREADY` means that the same
-request, with the same event or cap if any, was carried out earlier, and nothing has changed this
-time. So after no reply, or `ERR outcome_unknown`, just send the request again. Any other `ERR`
-changes nothing.
-`ERR not_saved` means that the server can't take the request for now, as when its disk is full, and
-says nothing about an earlier try. src/refusal.stet lists the reasons for refusing a request.
-
-Reversing the latest entry passes over the reversed ones just before it, once. That takes about a
-second for each million of them, and other requests wait meanwhile. Starting an event takes
-a few steps, however many the layer has. But it can take one for each event that begins with the
-same letters in another mix of cases, or a quarter of a second for 100,000 of those.
+### Replies
+A reply begins with `OK`, `ALREADY` or [`ERR`](#errors). `OK` means that the change is on disk,
+though it can still be lost [if the journal is damaged](#if-the-journal-is-damaged). `ALREADY` means
+that the same request, with the same event or cap if any, was carried out earlier, and nothing has
+changed this time. So if you get no reply, just send the request again.
 
 The replies to `POST` and `REVERSE` give that entry's split:
 
@@ -162,10 +152,81 @@ They end with the layer's cover as it now stands, as do the replies to `LOAD` an
 | `retention_left` | What the event has still to bear of the retention |
 | `can_pay` | The most that the layer could still pay on it, given its capacity, its cap and the limit on an event's total loss |
 
-## If it needs more memory
-The desk keeps every entry in memory. It stops taking new layers and losses at about 70% of its
-limit, and they get `ERR not_saved`. Everything else still works, including reversals, and it can be
-restarted under the same limit.
+### Errors
+Apart from `ERR outcome_unknown`, an error means that the request changed nothing.
+
+| After `ERR` | What it means |
+|-|-|
+| `no_such_layer` | No layer has been loaded under that name. |
+| `layer_exists` | A layer of that name has other terms, or another cap. |
+| `reference_used` | The layer has a loss of another amount or event under that reference. |
+| `reversed` | The loss under that reference was reversed. Post its correction under a new one. |
+| `similar_event` | The posting would start an event that differs from a standing one only in letter case. Use the name that `EVENTS` gives. |
+| `event_too_large` | The event's total loss would be over 10^15. |
+| `no_such_event` | The layer has no standing payment on that event. |
+| `no_such_entry` | The layer has no loss under that reference. |
+| `not_latest` | Later entries [depend on this one](#which-entries-you-can-reverse), so reverse them first. |
+| `not_allowed` | The request is for another role. |
+| `wrong_arguments` | The line has too many words or too few, or its optional word has the wrong label. |
+| `bad_name`, `bad_reference`, `bad_event` | The layer's name, the reference or the event's name isn't [a valid one](#requests). |
+| `bad_amount`, `bad_reinstatements`, `bad_rate` | That number is malformed or [out of range](#requests). A rate needs its `%`. |
+| `not_saved` | The desk can't take the request for now, because its disk or memory is full, or it's stopping. Send it again later. This says nothing about an earlier try. |
+| `outcome_unknown` | The change may or may not have been saved. Send the request again. |
+
+After any of these, the desk also closes the connection:
+
+| After `ERR` | What it means |
+|-|-|
+| `bad_login` | The first line isn't a `LOGIN` with a role and one of that role's tokens. |
+| `too_many_tries` | Your address has sent too many wrong tokens. Wait a few seconds. |
+| `unknown_command` | The line is empty, or doesn't begin with a command. A second `LOGIN` gets this too. |
+| `line_too_long` | The line has over 1,024 bytes before its newline. |
+| `too_many_connections` | The desk has no room for another connection. Try again later. |
+
+## Running a real desk
+Nothing is encrypted, so keep the desk on a private network or behind a tunnel. SIGTERM stops it.
+
+### Tokens
+`UNDERWRITERS`, `HANDLERS` and the optional `BROKERS` each hold comma-separated `name:token` pairs.
+Each may instead be a JSON object, as in `{"token":"name"}`. Use 16 random bytes or more for a real
+token. If a token is under 16 bytes, or is in two of the settings, the desk says where and exits
+with 2, before it listens or touches its data. Someone who holds two roles needs a token for each.
+
+### Its data and backups
+The folder that `--data` names has all of the desk's state. After the first start, set
+`DATA_THERE=1`, and the desk won't start if its data is missing. Without that, a mistyped folder
+only gets a warning, and gives an empty desk that would pay the same losses again.
+
+The desk makes no backups by itself. To make one, stop the desk, wait until it has exited, and copy
+the whole folder:
+
+    cp -a data data-backup
+
+To start on the copy, set the tokens as before, and name the copy as the data folder:
+
+    DATA_THERE=1 tmp/main --listen 127.0.0.1:7000 --data data-backup
+
+The desk then writes to that folder, so keep another copy of a backup that you still need. It lacks
+whatever was confirmed after the copy was made, so send those requests again, in their first order,
+before anyone posts a new loss.
+
+### Upgrading
+Data from before events and caps opens as it is. Once they've been used, that older program won't
+start on it. Don't go back to an earlier program once an older entry has been reversed, either. It
+would start, but could make that entry the latest. If it has, this version puts that right before it
+listens, and logs the layer's name. It doesn't start if it can't save the correction.
+
+### Requests that can be slow
+The desk carries out one request at a time, and two kinds can keep the others waiting. Reversing the
+latest entry passes over the reversed ones just before it, once, which takes about a second for each
+million of them. Starting an event takes a few steps, however many the layer has. But it can take
+one for each event that begins with the same letters in another mix of cases, or a quarter of a
+second for 100,000 of those.
+
+### If it needs more memory
+The desk keeps every entry for good, and in memory. Its limit is the machine's, or `STET_MEMORY` if
+that's set, as in `STET_MEMORY=2G`. It stops taking new layers and losses at about 70% of that
+limit, and they get `ERR not_saved`. Everything else still works, including reversals.
 
 If its limit is too small to serve its data, it exits with 2 before it listens, and says so:
 
@@ -181,10 +242,10 @@ commit ac99e79 kept less memory free, so data that one of them filled may get ex
 limit. It loses nothing, and the cure is a higher limit.
 
 A nearly full desk may log `memory is short`, and rewrite its journal before it listens. That start
-takes longer, and needs disk space for another copy of the data. With little memory to spare, the desk
-may admit as few as a quarter of its usual connections.
+takes longer, and needs disk space for another copy of the data. With little memory to spare, the
+desk may admit as few as a quarter of its usual connections.
 
-## If the journal is damaged
+### If the journal is damaged
 The desk keeps one copy of each change, in a journal in its data folder. After a crash, damage
 at the journal's end looks like a write that was cut short. So the desk sets that part aside and
 starts without it, **even if it held requests that got `OK`.** The log then has a line like this:
@@ -201,100 +262,58 @@ or `ERR reversed` for a loss that has since been reversed.
 
 Where the desk can tell that a damaged record was once whole, it doesn't start. That's so after a
 clean stop, or if anything that was saved later is intact, such as the mark that the store usually
-puts after its last record. It logs `the journal is damaged` and exits with 4, and then it needs a
-backup.
+puts after its last record. It logs `the journal is damaged` and exits with 4, and then it needs
+[a backup](#its-data-and-backups).
 
 ## How far it's checked
-**Proved** of a layer's arithmetic:
-- Recoveries on a layer never exceed its limit times one plus its reinstatements.
-- The retained, paid and uncovered parts of a loss add up to the loss. What's left of its event's
-  retention comes first. What takes the event beyond the retention plus the cap is uncovered, and
-  nothing else is until the layer has paid its limit and every reinstatement.
-- Two payments in a row on one event come to the same retained, paid, uncovered and premium as one
-  payment of their sum. That holds from any state, so it extends to any number of them.
-- No payment recovers more than its event's `can_pay`, and the largest that it can take recovers
-  just that.
-- No premium is due until the original limit is used up. A loss's premium is within a cent of the
-  rate times its reinstated part, and a layer's total is right to the nearest cent.
+### What's proved
+`stet prove` shows that these hold for every input.
 
-**Proved** of what each request does to the desk:
-- A new loss on a loaded layer is split by those rules and becomes the layer's latest entry, unless
-  its event's total loss would be over 10^15, or it would start an event that differs only in letter
-  case from a standing one on that layer.
-- A reference is paid at most once on a layer. A repeat with the same amount and event gets the
-  first split again, unless it was reversed.
-- The latest entry can always be reversed, and the newest one that still stands becomes the latest.
-- That puts the layer's capacity and premium back to what they were before the posting, whatever
-  was done in between. Its entries and events go back too, except that an older entry that has
-  since been reversed stays reversed, and stays out of its event.
-- An older standing entry can be reversed if it paid nothing, with
-  [the one exception for its event's retention](#which-entries-you-can-reverse). Any other gets
-  `ERR not_latest`.
-- Reversing an older entry leaves the layer's capacity, premium and latest entry as they were.
-- A reversal takes just its entry's split out of its event's totals, and never crashes the desk.
-- A new layer starts with all of its cover, and `SHOW` gives a layer or an event as it stands.
-- `EVENTS` gives the layer's first ten events in order, or the first ten after a name, and skips
-  none.
-- A request leaves other layers, entries and events alone. One that's repeated, or that these rules
-  refuse, changes nothing.
+- **Cover.** A new layer has all of its cover, and never recovers more than its limit times one plus
+  its reinstatements. Its terms never change, and its recoveries and premium are the sums over its
+  standing entries.
+- **Splits.** The retained, paid and uncovered parts of a loss add up to the loss. Nothing below the
+  cap is uncovered until the layer is used up.
+- **Premium.** None is due until the original limit is used up. A loss's premium is within a cent of
+  the rate times its reinstated part, and a layer's total is right to the nearest cent.
+- **Events.** An event bears the retention once, ahead of anything else, and never recovers more
+  than the cap. Its totals are the sums over its standing payments. Payments in a row come to the
+  same money as one payment of their sum, and `can_pay` is just the most that the next could
+  recover.
+- **Postings.** A new loss on a loaded layer becomes its latest entry, unless its event would be too
+  large, or would start beside a standing one that differs only in letter case. A reference is paid
+  once at most, and a repeat gets the first split again unless it was reversed.
+- **Reversals.** Just [the entries listed above](#which-entries-you-can-reverse) can be reversed.
+  Reversing the latest puts capacity and premium back to what they were before it, whatever came in
+  between, and the newest standing entry becomes the latest. Reversing an older one changes none of
+  those. A reversal takes just its own split out of its event, and never crashes the desk.
+- **Looking.** `SHOW` gives a layer or an event as it stands. `EVENTS` is in order, and skips none.
+- **Nothing else changes.** A request leaves other layers, entries and events alone, and an entry
+  only changes by being reversed. A request that's repeated, or that these rules refuse, changes
+  nothing.
+- **Roles.** A `LOAD` needs an underwriter's token on its connection, and a `POST` or a `REVERSE` a
+  handler's. No token signs in to two roles. A request is only carried out once its whole line has
+  arrived, and with the arguments that were read from it.
+- **The repair at startup.** Whichever version wrote the data, every layer whose latest entry has
+  been reversed is found. Correcting one only makes its newest standing entry the latest.
 
-**Proved** of every change that's saved, including any kind that a later version adds:
-- A layer is never removed or given other terms, and an entry only changes by being reversed.
-- A layer's recoveries and its premium are the sums over its entries that haven't been reversed.
-- An event, named or not, bears the retention once at most, and never recovers more than the cap.
-- A named event's totals are the sums over its standing payments, and it's only kept while it has
-  one.
-- No event is started that differs only in letter case from a standing one on its layer.
-- A reversed entry is never the latest.
+The proofs about reversals, named events and a layer's sums are for a desk that started empty and
+was only changed by this version. They take the library's store, queue, line reader and comparison
+of tokens on trust. They don't say that there's enough memory, or that a change gets saved, so a
+full disk can refuse even a reversal.
 
-The first three are also checked as the desk runs, and a change that breaks one isn't saved.
+### What's only tested
+`stet test --scripts` tries these, and the two scripts in slow/ are run by hand.
 
-**Proved** of the data at startup, whichever version wrote it: every layer whose latest entry has
-been reversed is found. Correcting one makes its newest standing entry the latest, and changes
-nothing else. That each is corrected and saved is only tested.
-
-**Proved** of a connection:
-- A `LOAD` is only carried out once an underwriter's token has been accepted on it, and a `POST` or
-  a `REVERSE` once a handler's has. The only other code that uses the store's `change` or `write` is
-  the correction at startup.
-- A request is only carried out when its whole line has arrived, and with the arguments that were
-  read from that line.
-
-**Proved** of the tokens: no token signs in to two roles. Reading them from the settings is only
-tested.
-
-**Where the proofs stop:**
-- **They take saved data on trust,** apart from that check at startup. The rules about reversals,
-  named events and a layer's sums are proved for a desk that started empty and was only changed by
-  this version. For data that an earlier version wrote, they're only tested, and going back to an
-  earlier version can break them.
-- They don't say that a change gets saved, or anything about memory. A full disk can still refuse a
-  change, even a reversal of the latest entry.
-- They follow a request into the desk's queue, and from there to the desk. That the queue is joined
-  to the desk, and that the client is sent the desk's answer, is only tested.
-- They take the library's store, queue, line reader and comparison of tokens on trust.
-
-**Only tested:**
-- Reading a line's words and numbers, and writing the replies. The tests compare replies with a
-  plain model that pays a cent at a time.
-- That concurrent requests fit one order.
-- That after an older entry is reversed, the others have the retained, paid, uncovered and premium
-  that they'd have had without it. The model posts them all again to see.
-- That data from before events and caps opens, and gives the replies that it did. test/old-desk/ has
-  a journal from then.
-- That data with two spellings of an event, or a reversed latest entry, gives the right replies.
-  test/two-spellings/ and test/reversed-latest/ have such journals.
-- That a confirmed `LOAD`, `POST` or `REVERSE` survives a crash, a power loss, a full disk or a
-  failed sync, and that `ERR not_saved` changes nothing.
-- What happens when the journal is damaged, and that sending requests again restores a lost end.
-- That each setting's tokens sign in to its role, that no token is logged or saved, and the limits
-  on wrong tokens, connections and silence.
-- That a token under 16 bytes stops the start, and that a start that's refused for its tokens exits
-  with 2, shows none of them and leaves the data alone.
-- That refusals for lack of memory are logged once a minute at most. slow/full-for-a-minute.sh waits out a
-  real minute, and is run by hand.
-- That `SHOW`, `EVENTS`, `REVERSE` and a repeated `POST` still work when memory is nearly full, even
-  with as many connections as the server admits.
-- That a full desk starts under the limit that it was filled under. That under a lower one, it
-  either exits with 2 and loses nothing, or answers everything and makes every reversal. Its margins
-  for that were measured, on Linux. slow/large-and-restarted.sh tries larger desks, and is run by hand.
+- Lines are read rightly, the queue takes them to the desk, and each client is sent its answer. The
+  tests compare replies with a plain model that pays a cent at a time.
+- Concurrent requests fit one order.
+- After an older entry is reversed, the others have the money that they'd have had without it.
+- Data from earlier versions opens and gives the right replies, and the repair is made and saved.
+- A confirmed change survives a crash, a power loss, a full disk or a failed sync, and
+  `ERR not_saved` changes nothing. A copied folder and a damaged journal behave as described above.
+- Tokens are read rightly from the settings, an unsafe one stops the start, and none is logged or
+  saved. The limits on wrong tokens, connections and silence hold.
+- A full desk goes on answering and reversing, however many connect, and logs its refusals once a
+  minute at most. It restarts under the same limit. Under a lower one, it either serves in full or
+  exits with 2 and loses nothing. Its margins for that were measured, on Linux.

@@ -1,4 +1,5 @@
 // Why a request was refused. The client gets "ERR" and the case's name, and nothing has changed.
+// README.md explains each one to users, so add a new case there too.
 pub type Refusal =
   | bad_login       // The first line isn't a LOGIN with a role and one of its tokens.
   | too_many_tries  // This address has sent too many wrong tokens.
